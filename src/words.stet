@@ -1,0 +1,42 @@
+// Reads the editor's word list. A word is put in capitals, and is otherwise used exactly as it's
+// spelled or not at all.
+import unicode
+
+pub type Word = List<Char> where it.size > 0
+
+pub data WordList {
+  words: List<Word> = [],     // in the list's order, each once
+  left_out: List<Text> = [],  // entries that hold something other than letters
+}
+
+// Words are separated by spaces, commas or line ends. A line that begins with # is a comment.
+pub fn parse(text: Str) -> WordList {
+  var words = Set<Word>(), left_out = Set<Text>()
+  for line in text.trim_prefix("\u{feff}").split_in(line_ends) {
+    if unicode.trim(line).starts_with("#") { continue }
+    for entry in unicode.split_where(line, c => c.is_space() or c == ',') {
+      if entry.is_empty() { continue }
+      if word_of(entry) is some(word) { words.add(word) } else { left_out.add(entry) }
+    }
+  }
+
+  WordList { words: words.keys(), left_out: left_out.keys() }
+}
+
+const line_ends = ascii_set("\r\n")
+
+// Returns none unless the entry is all letters. An accent that was typed after its letter is joined
+// to it first, so that É is the same letter however it was entered.
+pub fn word_of(entry: Str) -> Word? {
+  letters = unicode.nfc(entry).char_list()
+  if not letters.all(c => unicode.is_letter(c)) { return none }
+  Word.of(letters.map(c => capital(c)))
+}
+
+// A letter stays small if its capital belongs to another letter, as with the dotless ı and I.
+fn capital(letter: Char) -> Char {
+  upper = unicode.upper_char(letter)
+  if unicode.fold_char(upper) == unicode.fold_char(letter) { upper } else { letter }
+}
+
+pub fn text_of(word: [Char]) -> Text { word.map(letter => "{letter}").join("") }

@@ -1,0 +1,26 @@
+fn words_in(text: Str) -> List<Text> { parse(text).words.map(word => text_of(word)) }
+
+test "words are split at spaces, commas and line ends, and kept once" {
+  expect words_in("snow, Ice\r\nsled\tSNOW\u{a0}elf,,\n") == ["SNOW", "ICE", "SLED", "ELF"]
+  expect parse("") == WordList {}
+}
+
+test "comments and a byte-order mark aren't words" {
+  expect words_in("\u{feff}# winter words\rsnow\n  # more\nice") == ["SNOW", "ICE"]
+}
+
+test "an entry that isn't all letters is left out whole" {
+  list = parse("jack-o'-lantern 4th elf's sun. 4th")
+  expect list == WordList { left_out: ["jack-o'-lantern", "4th", "elf's", "sun."] }
+}
+
+test "no spelling is bent" {
+  expect words_in("noël noe\u{308}l noel") == ["NOËL", "NOEL"]
+  expect words_in("straße kır kir ήλιος") == ["STRAßE", "KıR", "KIR", "ΉΛΙΟΣ"]
+}
+
+test "a word differs from its entry only in case" (entry: Text) {
+  if word_of(entry) is some(word) {
+    expect unicode.equals_no_case(text_of(word), unicode.nfc(entry))
+  }
+}
