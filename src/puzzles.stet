@@ -1,0 +1,96 @@
+// Searches a word list for the sums that have exactly one solution.
+import parallel
+import ./solutions
+import ./sums { Digit, Sum, max_addends }
+import ./words { Word }
+
+pub type AddendCount = Int where 2 <= it <= max_addends
+
+pub type Puzzle { pub readonly sum: Sum, pub readonly answer: List<Digit> }
+  // The answer solves the sum, and nothing else does.
+  claim @sum.is_solved_by(@answer)
+  claim every digits: List<Digit> {
+    if @sum.is_solved_by(digits) { digits == @answer }
+  }
+
+pub fn Puzzle.of(sum: Sum) -> Puzzle? {
+  // A sum is only discarded if each solution that it has, if any, has a rival.
+  claim if result is none {
+    every digits: List<Digit> {
+      if sum.is_solved_by(digits) {
+        any rival: List<Digit> { rival != digits and sum.is_solved_by(rival) }
+      }
+    }
+  }
+
+  claim if result is some(puzzle) { puzzle.sum == sum }
+
+  :one(answer) = solutions.find(sum) else return none
+  Puzzle { sum, answer }
+}
+
+pub data Harvest {
+  tried: Int = 0,  // sums of suitable lengths and at most ten letters
+  puzzles: List<Puzzle> = [],
+}
+
+// A word may be added more than once, as in FORTY + TEN + TEN. Longer words are put on top.
+pub fn search(list: [Word], most_addends: AddendCount) -> Harvest {
+  longest_first = list.sorted_by(word => -word.size)
+  parts = parallel.map(list, total => {
+    candidates = longest_first.filter(word => word.size <= total.size and word != total)
+    var draft = Draft { total, most_addends }
+    if draft.admit_letters(total) { draft.extend(candidates) }
+    draft.harvest
+  })
+
+  var whole = Harvest {}
+  for part in take parts {
+    whole.tried += part.tried
+    whole.puzzles.append(part.puzzles)
+  }
+
+  whole
+}
+
+// A sum that's being put together, and what its total has yielded so far.
+type Draft {
+  total: Word,
+  most_addends: AddendCount,
+  addends: List<Word> = [],
+  letters: List<Char> = [],
+  harvest: Harvest = Harvest {},
+}
+
+// Tries each candidate as the next addend. They're in order of length, longest first.
+fn Draft.extend(edit self, candidates: [Word]) {
+  letter_count = @letters.size
+  for at, word in candidates {
+    // Even ten words add up to at most one more digit than the longest of them has.
+    if @addends.is_empty() and word.size < @total.size - 1 { break }
+    if @admit_letters(word) {
+      @addends.push(word)
+      if @addends.size >= 2 { @try_sum() }
+      if @addends.size < @most_addends { @extend(candidates[at..]) }
+      _ = @addends.pop()
+    }
+
+    @letters.truncate(letter_count)
+  }
+}
+
+// Returns false as soon as there are more letters than digits.
+fn Draft.admit_letters(edit self, word: Word) -> Bool {
+  for letter in word {
+    @letters.push_unique(letter)
+    if @letters.size > 10 { return false }
+  }
+
+  true
+}
+
+fn Draft.try_sum(edit self) {
+  sum = Sum.of(@addends, @total) else panic("a draft has at most ten letters")
+  @harvest.tried += 1
+  if Puzzle.of(sum) is some(puzzle) { @harvest.puzzles.push(puzzle) }
+}
