@@ -1,5 +1,6 @@
 // Sums for the other tests to work on.
-import ./sums { Sum }
+import ./boards { Unknown }
+import ./sums { Digit, Sum }
 import ./words { Word }
 
 pub fn word(text: Str) -> Word { words.word_of(text) else panic("a sample is all letters") }
@@ -25,4 +26,21 @@ pub fn Numbers.sum(self) -> Sum {
 // Writes A for 0, B for 1 and so on.
 pub fn disguised(number: Int) -> Text {
   words.text_of("{number}".bytes.map(byte => Char(byte - '0' + 'A')))
+}
+
+pub fn Numbers.answer(self) -> List<Digit> {
+  @sum().letters.map(letter => Digit(Int(letter) - Int('A')))
+}
+
+// What a letter or a carry is in the solved sum. A carry is what the addends' tails add up to,
+// without the digits that stay in those columns.
+pub fn true_digit(sum: Sum, answer: [Digit], unknown: Unknown) -> Digit {
+  match unknown {
+    :letter(letter) => answer[letter]
+    :carry(place) => {
+      numbers = sum.in_digits(answer).words().filter_map(part => part.to_int())
+      unit = Int(10).pow(place)
+      numbers[..numbers.size - 1].sum(number => number % unit) / unit
+    }
+  }
 }

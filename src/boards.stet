@@ -1,0 +1,46 @@
+// A solver's pencil marks: what each letter and each carry might still be.
+import ./digit_sets { DigitSet }
+import ./sums { Letter, Sum }
+
+// A carry is named by the place of the column that it goes into.
+pub type Unknown = letter(Letter) | carry(Size)
+
+// Says that the unknown is one of these digits.
+pub data Fact { unknown: Unknown, digits: DigitSet }
+
+pub type Board { pub readonly letter_count: Size, marks: List<DigitSet> }
+
+// What's known before any reasoning: no word begins with zero, and a carry is less than the number
+// of words that are added.
+pub fn Board.new(sum: Sum) -> Board {
+  var marks = List.filled(sum.letters.size, DigitSet.below(10))
+  for letter in 0..sum.letters.size {
+    if sum.begins_a_word(letter) { marks[letter] = marks[letter].without(DigitSet.just(0)) }
+  }
+
+  marks.grow_by(sum.total.size - 1, DigitSet.below(sum.addends.size))
+  Board { letter_count: sum.letters.size, marks }
+}
+
+pub fn Board.unknowns(self) -> List<Unknown> {
+  List.filled_by(@marks.size, at => {
+    if at < @letter_count { Unknown.letter(at) } else { Unknown.carry(at - @letter_count + 1) }
+  })
+}
+
+fn Board.position(self, unknown: Unknown) -> Int {
+  match unknown {
+    :letter(letter) => letter
+    :carry(place) => @letter_count + place - 1
+  }
+}
+
+pub fn Board.digits(self, unknown: Unknown) -> DigitSet { @marks[@position(unknown)] }
+
+pub fn Board.write(edit self, fact: Fact) {
+  at = @position(fact.unknown)
+  @marks[at] = fact.digits
+}
+
+// How many digits have still to be crossed off. It's 0 once the sum is solved.
+pub fn Board.doubt(self) -> Int { @marks.sum(digits => digits.count() - 1) }

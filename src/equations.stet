@@ -1,0 +1,107 @@
+// What the columns of a sum say, and what can be deduced from one such equation.
+import ./boards { Board, Fact, Unknown }
+import ./digit_sets { DigitSet }
+import ./sums { Sum, letter_at }
+
+// Working through more unknown letters than this at once would be trial and error in disguise.
+const max_open_letters = 3
+
+pub type Source =
+  | column(Size)
+  | added(Size, Size)
+  | subtracted(Size, Size)  // the first column less the second
+
+pub data Term { unknown: Unknown, factor: Int }
+
+// The terms add up to 0. Each has a different unknown, and none has a factor of 0.
+pub type Equation { pub readonly source: Source, pub readonly terms: List<Term> = [] }
+
+// Every column, and every sum or difference of two columns in which at least two letters cancel.
+pub fn all_of(sum: Sum) -> List<Equation> {
+  columns = List.filled_by(sum.total.size, place => column(sum, place))
+  var all = columns.reversed()
+  for high, left in columns {
+    for low, right in columns[..high] {
+      for (source, sign) in [(Source.added(high, low), 1), (Source.subtracted(high, low), -1)] {
+        canceled = right.terms.count(term => {
+          term.unknown is :letter(_)
+            and left.terms.has(Term { ..term, factor: -sign * term.factor })
+        })
+
+        if canceled < 2 { continue }
+        var combined = Equation { source, terms: left.terms }
+        for term in right.terms { combined.add(term.unknown, sign * term.factor) }
+        all.push(combined)
+      }
+    }
+  }
+
+  all
+}
+
+fn column(sum: Sum, place: Size) -> Equation {
+  var equation = Equation { source: :column(place) }
+  for word in sum.addends {
+    if letter_at(word, place) is some(letter) { equation.add(:letter(letter), 1) }
+  }
+
+  if place > 0 { equation.add(:carry(place), 1) }
+  equation.add(:letter(sum.total[sum.total.size - 1 - place]), -1)
+  if place + 1 < sum.total.size { equation.add(:carry(place + 1), -10) }
+  equation
+}
+
+fn Equation.add(edit self, unknown: Unknown, factor: Int) {
+  if @terms.find_where(term => term.unknown == unknown) is some(at) {
+    @terms[at].factor += factor
+    @terms.retain(term => term.factor != 0)
+  } else {
+    @terms.push(Term { unknown, factor })
+  }
+}
+
+// How many ways there are to fill in the equation, right or wrong. It falls whenever one of its
+// unknowns loses a digit. It's none while too many letters are open for the equation to be used.
+pub fn Equation.effort(self, board: Board) -> Int? {
+  var ways = 1, open_letters = 0
+  for term in @terms {
+    count = board.digits(term.unknown).count()
+    ways *= count
+    open_letters += Int(count > 1 and term.unknown is :letter(_))
+  }
+
+  if open_letters <= max_open_letters { ways } else { none }
+}
+
+// Narrows each unknown to the digits with which the equation can hold, and returns those that
+// changed. Returns none if it can't hold at all.
+pub fn Equation.findings(self, board: Board) -> List<Fact>? {
+  var fitting = @terms.map(term => Fact { unknown: term.unknown, digits: digit_sets.empty })
+  if not mark_fits(@terms, board, 0, digit_sets.empty, edit fitting) { return none }
+  fitting.retain(fact => fact.digits != board.digits(fact.unknown))
+  fitting
+}
+
+// Marks each digit with which these terms bring `so_far` to 0, and returns whether they can.
+fn mark_fits(
+  terms: [Term],
+  board: Board,
+  so_far: Int,
+  used: DigitSet,
+  edit fitting: [Fact],
+) -> Bool {
+  term = terms.last() else return so_far == 0
+  at = terms.size - 1
+  is_letter = term.unknown is :letter(_)
+  choices = board.digits(term.unknown).without(if is_letter { used } else { digit_sets.empty })
+  var can_hold = false
+  for digit in choices.rising() {
+    now_used = if is_letter { used.union(DigitSet.just(digit)) } else { used }
+    if mark_fits(terms[..at], board, so_far + term.factor * digit, now_used, edit fitting) {
+      fitting[at].digits = fitting[at].digits.union(DigitSet.just(digit))
+      can_hold = true
+    }
+  }
+
+  can_hold
+}
