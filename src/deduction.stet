@@ -1,0 +1,139 @@
+// Reasoning that needs no trial: rules that cross digits off, used until none has more to say.
+import ./boards { Board, Fact }
+import ./digit_sets { DigitSet }
+import ./equations { Equation }
+import ./sums { Digit, Letter }
+
+pub type Rule =
+  | equation(Equation)
+  | taken(Letter)         // this letter is known, so no other has its digit
+  | pair(Letter, Letter)  // these have two digits between them, so no other has either
+  | needed(Digit)         // there are ten letters, so one of them has this digit
+
+pub type Step =
+  | deduced(Rule, List<Fact>)
+  | dead_end(Rule)
+  | ruled_out(Fact, List<Step>)  // a trial: a guess, and the steps from it to a dead end
+
+// Returns what the rule adds to the board, or none if the board breaks it.
+pub fn Rule.findings(self, board: Board) -> List<Fact>? {
+  match self {
+    :equation(equation) => equation.findings(board)
+    :taken(letter) => reserve_for([letter], board)
+    :pair(first, second) => reserve_for([first, second], board)
+    :needed(digit) => find_owner(digit, board)
+  }
+}
+
+// If some letters have only as many digits as there are of them, the other letters lose those.
+fn reserve_for(group: [Letter], board: Board) -> List<Fact>? {
+  var reserved = digit_sets.empty, facts = List<Fact>()
+  for letter in group { reserved = reserved.union(board.digits(:letter(letter))) }
+  if reserved.count() > group.size { return facts }
+  for letter in 0..board.letter_count {
+    before = board.digits(:letter(letter))
+    digits = before.without(reserved)
+    if digits == before or group.has(letter) { continue }
+    if digits == digit_sets.empty { return none }
+    facts.push(Fact { unknown: :letter(letter), digits })
+  }
+
+  facts
+}
+
+fn find_owner(digit: Digit, board: Board) -> List<Fact>? {
+  require board.letter_count == 10
+
+  var owner: Letter? = none
+  for letter in 0..10 {
+    if not board.digits(:letter(letter)).has(digit) { continue }
+    if owner is not none { return [] }
+    owner = letter
+  }
+
+  fact = Fact { unknown: :letter(try owner), digits: DigitSet.just(digit) }
+  if board.digits(fact.unknown) == fact.digits { [] } else { [fact] }
+}
+
+// A board, and the steps that led to it.
+pub data Working { board: Board, steps: List<Step> = [] }
+
+pub fn Working.is_dead_end(self) -> Bool { @steps.last() is some(:dead_end(_)) }
+
+// Writes down what a rule found, if anything.
+pub fn Working.record(edit self, rule: Rule, take findings: List<Fact>?) {
+  match take findings {
+    none => @steps.push(:dead_end(rule))
+    some(facts) => {
+      for fact in facts { @board.write(fact) }
+      if not facts.is_empty() { @steps.push(:deduced(rule, facts)) }
+    }
+  }
+}
+
+// Crosses the digit of each known letter off the others, which may make more of them known.
+pub fn Working.cross_off(edit self) {
+  while not @is_dead_end() and uncrossed_letter(@board) is some(letter) {
+    rule = Rule.taken(letter)
+    @record(rule, rule.findings(@board))
+  }
+}
+
+fn uncrossed_letter(board: Board) -> Letter? {
+  var once = digit_sets.empty, twice = digit_sets.empty
+  for letter in 0..board.letter_count {
+    digits = board.digits(:letter(letter))
+    twice = twice.union(digits.within(once))
+    once = once.union(digits)
+  }
+
+  for letter in 0..board.letter_count {
+    if board.digits(:letter(letter)).only() is some(digit) and twice.has(digit) { return letter }
+  }
+
+  none
+}
+
+// Uses the rules until they're exhausted or reach a dead end. As a person would, it always turns to
+// the simplest equation that has changed since it was last looked at.
+pub fn Working.deduce(edit self, all: [Equation]) {
+  var effort_when_seen = List<Int?>.filled(all.size, none)
+  loop {
+    @cross_off()
+    if @is_dead_end() { return }
+    if simplest_changed(all, effort_when_seen, @board) is some(at) {
+      findings = all[at].findings(@board)
+      if findings != [] { @record(:equation(all[at]), findings) }
+      effort_when_seen[at] = all[at].effort(@board)
+    } else {
+      rule = useful_digit_rule(@board) else return
+      @record(rule, rule.findings(@board))
+    }
+  }
+}
+
+fn simplest_changed(all: [Equation], effort_when_seen: [Int?], board: Board) -> Size? {
+  var simplest: Size? = none, least = Int.max_value()
+  for at, equation in all {
+    effort = equation.effort(board) else continue
+    if effort < least and effort_when_seen[at] != effort { (simplest, least) = (at, effort) }
+  }
+
+  simplest
+}
+
+fn useful_digit_rule(board: Board) -> Rule? {
+  for first in 0..board.letter_count {
+    if board.digits(:letter(first)).count() != 2 { continue }
+    for second in first + 1..board.letter_count {
+      if Rule.pair(first, second).findings(board) != [] { return :pair(first, second) }
+    }
+  }
+
+  if board.letter_count < 10 { return none }
+  for digit in 0..10 {
+    if Rule.needed(digit).findings(board) != [] { return :needed(digit) }
+  }
+
+  none
+}
