@@ -1,5 +1,6 @@
 // Sums for the other tests to work on.
 import ./boards { Unknown }
+import ./puzzles { Puzzle }
 import ./sums { Digit, Sum }
 import ./words { Word }
 
@@ -43,4 +44,14 @@ pub fn true_digit(sum: Sum, answer: [Digit], unknown: Unknown) -> Digit {
       numbers[..numbers.size - 1].sum(number => number % unit) / unit
     }
   }
+}
+
+pub fn puzzle_of(text: Str) -> Puzzle {
+  Puzzle.of(sum_of(text)) else panic("a sample has one solution")
+}
+
+// Some dozens of puzzles of every grade, with two addends or three.
+pub fn winter_puzzles() -> List<Puzzle> {
+  list = words.parse("snow ice sleet frost storm skates tea toast roast trees star season")
+  puzzles.search(list.words, 3).puzzles
 }
