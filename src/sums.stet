@@ -99,10 +99,20 @@ pub fn Sum.begins_a_word(self, letter: Int) -> Bool {
   @total[0] == letter or @addends.any(word => word[0] == letter)
 }
 
-pub fn Sum.in_letters(self) -> Text { @written(letter => "{@letters[letter]}") }
-pub fn Sum.in_digits(self, digits: [Digit]) -> Text { @written(letter => "{digits[letter]}") }
+// The addends, and then the total.
+pub fn Sum.rows(self) -> List<Spelling> { @addends + [@total] }
 
-fn Sum.written(self, symbol: fn(Letter) -> Text) -> Text {
-  left = @addends.map(word => word.map(symbol).join("")).join(" + ")
-  "{left} = {@total.map(symbol).join("")}"
+pub fn Sum.words(self) -> List<Text> {
+  @rows().map(row => words.text_of(row.map(letter => @letters[letter])))
+}
+
+pub fn Sum.numbers(self, digits: [Digit]) -> List<Text> {
+  @rows().map(row => row.map(letter => "{digits[letter]}").join(""))
+}
+
+pub fn Sum.in_letters(self) -> Text { on_one_line(@words()) }
+pub fn Sum.in_digits(self, digits: [Digit]) -> Text { on_one_line(@numbers(digits)) }
+
+fn on_one_line(rows: [Text]) -> Text {
+  "{rows[..rows.size - 1].join(" + ")} = {rows[rows.size - 1]}"
 }

@@ -1,0 +1,29 @@
+import ./samples { puzzle_of, winter_puzzles }
+
+expect [0, 1, 3, 4].map(count => grade_of(count)) == [:easy, :medium, :medium, :hard]
+
+test "the grades share a page evenly, with the easiest first" {
+  chosen = choose(grade_all(winter_puzzles()), Grade.all, 5)
+  expect chosen.map(each => each.grade()) == [:easy, :easy, :medium, :medium, :hard]
+}
+
+test "a page with room for all has each puzzle of the wanted grade once" {
+  all = grade_all(winter_puzzles())
+  for grade in Grade.all {
+    chosen = choose(all, [grade], 1000)
+    expect chosen.size == all.count(each => each.grade() == grade)
+    expect all.all(each => chosen.has(each) == (each.grade() == grade))
+  }
+}
+
+test "sums with new words are preferred, and a missing grade leaves no gap" {
+  all = [
+    Graded { puzzle: puzzle_of("send more money"), trial_count: 0, step_count: 9 },
+    Graded { puzzle: puzzle_of("logs logs sleep"), trial_count: 0, step_count: 5 },
+    Graded { puzzle: puzzle_of("logs logs sleet"), trial_count: 0, step_count: 5 },
+  ]
+
+  expect choose(all, Grade.all, 2) == [all[1], all[0]]
+  expect choose(all, Grade.all, 3) == [all[1], all[2], all[0]]
+  expect choose(all, [:hard], 3) == []
+}
