@@ -42,5 +42,9 @@ pub fn Board.write(edit self, fact: Fact) {
   @marks[at] = fact.digits
 }
 
+pub fn Board.knows_every_letter(self) -> Bool {
+  @marks[..@letter_count].all(digits => digits.count() == 1)
+}
+
 // How many digits have still to be crossed off. It's 0 once the sum is solved.
 pub fn Board.doubt(self) -> Int { @marks.sum(digits => digits.count() - 1) }

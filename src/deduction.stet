@@ -15,6 +15,16 @@ pub type Step =
   | dead_end(Rule)
   | ruled_out(Fact, List<Step>)  // a trial: a guess, and the steps from it to a dead end
 
+// Brings a board from just before the step to just after it.
+pub fn Step.mark(self, edit board: Board) {
+  match self {
+    :deduced(_, facts) => for fact in facts { board.write(fact) }
+    :dead_end(_) => {}
+    :ruled_out(guess, _) =>
+      board.write(Fact { ..guess, digits: board.digits(guess.unknown).without(guess.digits) })
+  }
+}
+
 // Returns what the rule adds to the board, or none if the board breaks it.
 pub fn Rule.findings(self, board: Board) -> List<Fact>? {
   match self {

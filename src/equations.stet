@@ -76,6 +76,7 @@ pub fn Equation.effort(self, board: Board) -> Int? {
 // Narrows each unknown to the digits with which the equation can hold, and returns those that
 // changed. Returns none if it can't hold at all.
 pub fn Equation.findings(self, board: Board) -> List<Fact>? {
+  if @effort(board) is none { return [] }
   var fitting = @terms.map(term => Fact { unknown: term.unknown, digits: digit_sets.empty })
   if not mark_fits(@terms, board, 0, digit_sets.empty, edit fitting) { return none }
   fitting.retain(fact => fact.digits != board.digits(fact.unknown))

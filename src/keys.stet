@@ -1,0 +1,99 @@
+// A puzzle's worked key: the solver's steps, without those that turned out not to matter.
+import ./boards { Board, Fact }
+import ./deduction { Step, Working }
+import ./puzzles { Puzzle }
+import ./ranking { Grade }
+import ./trials { supposing }
+
+pub type Key {
+  pub readonly puzzle: Puzzle,
+  pub readonly steps: List<Step>,
+  pub readonly grade: Grade,
+}
+  // A puzzle is graded easy exactly when its key has no trial.
+  claim (@grade == :easy) == every step in @steps { step is not :ruled_out(_, _) }
+
+pub fn Key.new(puzzle: Puzzle) -> Key {
+  start = Board(puzzle.sum)
+  working = replay(start, trim(start, trials.solve(puzzle), :answer))
+  if not trials.ends_at_answer(working, puzzle) { panic("the key should reach the answer") }
+  grade = ranking.grade_of(trials.count(working.steps))
+  Key { puzzle, steps: working.steps, grade }
+}
+
+type Goal = answer | dead_end
+
+// Drops each deduction, latest first, that the goal can be reached without. Trials all stay, so
+// that the key shows as many as the puzzle was ranked by.
+fn trim(start: Board, take steps: List<Step>, goal: Goal) -> List<Step> {
+  var board = copy start
+  for edit step in steps {
+    if edit step is :ruled_out(guess, inner) {
+      inner = trim(supposing(board, guess), inner, :dead_end)
+    }
+
+    step.mark(edit board)
+  }
+
+  for at in reverse 0..steps.size {
+    :deduced(rule, facts) = copy steps[at] else continue
+    _ = steps.remove(at)
+    if reaches(start, steps, goal) { continue }
+
+    // The step is needed, but perhaps not all of it. A digit that it settles is always worth
+    // saying.
+    var kept = copy facts
+    steps.insert(at, :deduced(rule, kept))
+    for fact in facts.filter(each => each.digits.count() > 1) {
+      fewer = kept.filter(each => each != fact)
+      steps[at] = :deduced(rule, fewer)
+      if reaches(start, steps, goal) { kept = fewer }
+    }
+
+    steps[at] = :deduced(rule, kept)
+  }
+
+  steps
+}
+
+fn reaches(start: Board, steps: [Step], goal: Goal) -> Bool {
+  working = replay(start, steps)
+  if trials.count(working.steps) != trials.count(steps) { return false }
+  match goal {
+    :answer => working.board.knows_every_letter()
+    :dead_end => working.is_dead_end()
+  }
+}
+
+// Uses the steps' rules again, in order, but works out afresh what each one shows. So the result is
+// sound whatever has been dropped.
+fn replay(take start: Board, steps: [Step]) -> Working {
+  var working = Working { board: start }
+  working.cross_off()
+  for step in steps {
+    if working.is_dead_end() { break }
+    match step {
+      :deduced(rule, wanted) => {
+        findings = rule.findings(working.board).map(facts => {
+          facts.filter(fact => wanted.any(each => each.unknown == fact.unknown))
+        })
+
+        working.record(rule, findings)
+      }
+      :dead_end(rule) => if rule.findings(working.board) is none { working.record(rule, none) }
+      :ruled_out(guess, inner) => replay_trial(edit working, guess, inner)
+    }
+
+    working.cross_off()
+  }
+
+  working
+}
+
+fn replay_trial(edit working: Working, guess: Fact, steps: [Step]) {
+  trial = replay(supposing(working.board, guess), steps)
+  if not trial.is_dead_end() { return }
+  step = Step.ruled_out(guess, trial.steps)
+  step.mark(edit working.board)
+  working.steps.push(step)
+}
