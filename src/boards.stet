@@ -37,6 +37,8 @@ fn Board.position(self, unknown: Unknown) -> Int {
 
 pub fn Board.digits(self, unknown: Unknown) -> DigitSet { @marks[@position(unknown)] }
 
+pub fn Board.fact(self, unknown: Unknown) -> Fact { Fact { unknown, digits: @digits(unknown) } }
+
 pub fn Board.write(edit self, fact: Fact) {
   at = @position(fact.unknown)
   @marks[at] = fact.digits

@@ -122,11 +122,13 @@ pub fn Working.deduce(edit self, all: [Equation]) {
   }
 }
 
+// Any single column counts as simpler than two together.
 fn simplest_changed(all: [Equation], effort_when_seen: [Int?], board: Board) -> Size? {
-  var simplest: Size? = none, least = Int.max_value()
+  var simplest: Size? = none, least = (true, Int.max_value())
   for at, equation in all {
     effort = equation.effort(board) else continue
-    if effort < least and effort_when_seen[at] != effort { (simplest, least) = (at, effort) }
+    cost = (equation.source is not :column(_), effort)
+    if cost < least and effort_when_seen[at] != effort { (simplest, least) = (at, cost) }
   }
 
   simplest

@@ -41,14 +41,18 @@ pub fn all_of(sum: Sum) -> List<Equation> {
 
 fn column(sum: Sum, place: Size) -> Equation {
   var equation = Equation { source: :column(place) }
-  for word in sum.addends {
-    if letter_at(word, place) is some(letter) { equation.add(:letter(letter), 1) }
-  }
-
-  if place > 0 { equation.add(:carry(place), 1) }
-  equation.add(:letter(sum.total[sum.total.size - 1 - place]), -1)
-  if place + 1 < sum.total.size { equation.add(:carry(place + 1), -10) }
+  for term in column_terms(sum, place) { equation.add(term.unknown, term.factor) }
   equation
+}
+
+// A column as it stands in the sum, where a letter may appear more than once.
+pub fn column_terms(sum: Sum, place: Size) -> List<Term> {
+  letters = sum.addends.filter_map(word => letter_at(word, place))
+  var terms = letters.map(letter => Term { unknown: :letter(letter), factor: 1 })
+  if place > 0 { terms.push(Term { unknown: :carry(place), factor: 1 }) }
+  terms.push(Term { unknown: :letter(sum.total[sum.total.size - 1 - place]), factor: -1 })
+  if place + 1 < sum.total.size { terms.push(Term { unknown: :carry(place + 1), factor: -10 }) }
+  terms
 }
 
 fn Equation.add(edit self, unknown: Unknown, factor: Int) {

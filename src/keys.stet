@@ -29,7 +29,7 @@ fn trim(start: Board, take steps: List<Step>, goal: Goal) -> List<Step> {
   var board = copy start
   for edit step in steps {
     if edit step is :ruled_out(guess, inner) {
-      inner = trim(supposing(board, guess), inner, :dead_end)
+      inner = trim(supposing(copy board, guess), inner, :dead_end)
     }
 
     step.mark(edit board)
