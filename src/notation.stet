@@ -38,11 +38,11 @@ pub fn digits(set: DigitSet) -> Text {
 
 // As in "D = 7 and E is 5 or 6", with what's settled first.
 pub fn facts(sum: Sum, all: [Fact]) -> Text {
-  phrases = all
-    .sorted_by(fact => (fact.digits.count() > 1, fact.unknown is :carry(_)))
-    .map(fact => {
-      "{name(sum, fact.unknown)} {if fact.digits.count() == 1 { "=" } else { "is" }} {digits(fact.digits)}"
-    })
+  in_order = all.sorted_by(fact => (fact.digits.count() > 1, fact.unknown is :carry(_)))
+  phrases = in_order.map(fact => {
+    verb = if fact.digits.count() == 1 { "=" } else { "is" }
+    "{name(sum, fact.unknown)} {verb} {digits(fact.digits)}"
+  })
 
   listed(phrases, "and")
 }
@@ -55,25 +55,36 @@ pub fn source(of: Source) -> Text {
   }
 }
 
-// A single column is written out as it stands, and two are written with their letters canceled.
+// A single column is written out as it stands, and two are written with all canceled that can be.
 // Carries that are known become numbers.
 pub fn equation(sum: Sum, board: Board, of: Equation) -> Text {
   terms = if of.source is :column(place) { equations.column_terms(sum, place) } else { of.terms }
-  "{side(sum, board, terms, 1)} = {side(sum, board, terms, -1)}"
+  left = side(sum, board, terms, 1)
+  right = side(sum, board, terms, -1)
+  canceled = if of.source is :column(_) { 0 } else { min(left.constant, right.constant) }
+  "{left.written_less(canceled)} = {right.written_less(canceled)}"
 }
 
-fn side(sum: Sum, board: Board, terms: [equations.Term], sign: Int) -> Text {
-  var parts = List<Text>(), constant = 0
+type Side { unknowns: List<Text> = [], constant: Int = 0 }
+
+fn side(sum: Sum, board: Board, terms: [equations.Term], sign: Int) -> Side {
+  var found = Side {}
   for term in terms.sorted_by(each => each.unknown is :carry(_)) {
     factor = sign * term.factor
     if factor < 0 { continue }
     if term.unknown is :carry(_) and board.digits(term.unknown).only() is some(carry) {
-      constant += factor * carry
+      found.constant += factor * carry
     } else {
-      parts.push("{if factor == 1 { "" } else { "{factor}×" }}{name(sum, term.unknown)}")
+      times = if factor == 1 { "" } else { "{factor}×" }
+      found.unknowns.push(times + name(sum, term.unknown))
     }
   }
 
-  if constant > 0 or parts.is_empty() { parts.push("{constant}") }
+  found
+}
+
+fn Side.written_less(self, canceled: Int) -> Text {
+  var parts = copy @unknowns
+  if @constant > canceled or parts.is_empty() { parts.push("{@constant - canceled}") }
   parts.join(" + ")
 }

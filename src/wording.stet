@@ -49,11 +49,14 @@ fn opening(sum: Sum) -> Line {
 fn add_steps(edit all: List<Line>, sum: Sum, take board: Board, steps: [Step], depth: Size) {
   for step in steps {
     match step {
-      // Crossing off goes without saying, unless it leaves a letter with one digit.
+      // Crossing off goes without saying, unless it leaves a letter with one digit. If that's
+      // another letter's, a dead end is about to say so.
       :deduced(:taken(_), facts) => for fact in facts {
-        if fact.digits.count() == 1 {
+        if fact.digits.count() == 1 and confined_to(fact.digits, board).is_empty() {
           all.push(last_choice(sum, fact, "taken or ruled out", depth))
         }
+
+        board.write(fact)
       }
       :deduced(rule, facts) => all.push(deduction_line(sum, board, rule, facts, depth))
       :dead_end(rule) => all.push(deduction_line(sum, board, rule, none, depth))
@@ -107,12 +110,14 @@ fn deduction_line(sum: Sum, board: Board, rule: Rule, findings: List<Fact>?, dep
   Line { depth, label, reason, conclusion }
 }
 
-fn crowding(sum: Sum, board: Board, digits: DigitSet) -> Text {
-  confined = board.unknowns().filter(unknown => {
+fn confined_to(digits: DigitSet, board: Board) -> List<Unknown> {
+  board.unknowns().filter(unknown => {
     unknown is :letter(_) and board.digits(unknown).without(digits) == digit_sets.empty
   })
+}
 
-  names = confined.map(unknown => notation.name(sum, unknown))
+fn crowding(sum: Sum, board: Board, digits: DigitSet) -> Text {
+  names = confined_to(digits, board).map(unknown => notation.name(sum, unknown))
   "{listed(names, "and")} can only be {notation.digits(digits)}."
 }
 
