@@ -1,36 +1,82 @@
-// The command: reads a word list, and prints or saves the puzzles that it yields.
+// The command: reads a word list, and prints or saves a page of the puzzles that it yields.
 import cli
 import io
+import parallel
 import system
-import ./puzzles { AddendCount }
+import ./keys { Key }
+import ./puzzles { AddendCount, Harvest }
+import ./ranking { Grade, Graded }
+import ./text_page
 import ./words
 
-// Finds sums such as SEND + MORE = MONEY in a word list.
+type PuzzleCount = Size where it >= 1
+
+// Finds sums such as SEND + MORE = MONEY in a word list, and makes a page of them with a worked
+// key.
 data Options {
-  list: cli.File?,           // the word list, or else standard input
-  addends: AddendCount = 2,  // add up to N words in a sum
+  list: cli.File?,                        // the word list, or else standard input
+  out: cli.File?,                         // save the page here, and don't print it
+  title: Text = "Sums Spelled in Words",  // the page's heading
+  count: PuzzleCount = 6,                 // put up to N sums on the page
+  grade: Grade?,                          // use only sums of this grade, and not a mix
+  addends: AddendCount = 2,               // add up to N words in a sum
 }
 
-Options is cli.Cli { list as "WORDS", addends as "-a --addends" }
+Options is cli.Cli {
+  list as "WORDS",
+  out as "-o --out",
+  title as "-t --title",
+  count as "-n --count",
+  grade as "-g --grade",
+  addends as "-a --addends"
+}
 
 type Failure = nothing_found(Text) | bad_input(Text) | write_failed(Text)
 
-fn read_list(file: cli.File?) -> words.WordList {
-  contents = io.reader_or_stdin(file?.path()).read_all() catch e { fail Failure.bad_input("{e}") }
+fn read_list(options: Options) -> words.WordList {
+  contents = {
+    if options.list is some(list)
+        and options.out is some(out)
+        and io.is_same_file(list.path(), out.path()) {
+      fail Failure.bad_input("the page would overwrite the word list")
+    }
+
+    io.reader_or_stdin(options.list?.path()).read_all()
+  } catch io.Error(e) {
+    fail Failure.bad_input("{e}")
+  }
+
   words.parse(contents.utf8() else fail Failure.bad_input("the word list isn't UTF-8 text"))
 }
 
+fn summary(word_count: Int, harvest: Harvest, all: [Graded]) -> Text {
+  grades =
+    Grade.all.map(grade => "{all.count(each => each.grade() == grade).with_commas()} {grade.name}")
+  tried = "{word_count.with_noun("word", "words")}, {harvest.tried.with_noun("sum", "sums")} tried"
+  "{tried}, {all.size.with_commas()} with exactly one solution ({grades.join(", ")})"
+}
+
 fn run(options: Options) {
-  list = read_list(options.list)
+  list = read_list(options)
   for entry in list.left_out { tell("left out \"{entry}\", which isn't all letters") }
 
   harvest = puzzles.search(list.words, options.addends)
-  if harvest.puzzles.is_empty() {
-    fail Failure.nothing_found("this list yields no sum with exactly one solution")
+  all = ranking.grade_all(harvest.puzzles)
+  tell(summary(list.words.size, harvest, all))
+
+  wanted = Grade.all.filter(grade => options.grade is none or options.grade == grade)
+  chosen = ranking.choose(all, wanted, options.count)
+  if chosen.is_empty() {
+    kind = options.grade.map(grade => "{grade.name} puzzle") else "puzzle"
+    fail Failure.nothing_found(
+      "this list yields no {kind}. More words or a larger --addends may help"
+    )
   }
 
-  lines = harvest.puzzles.map(puzzle => "{puzzle.sum.in_letters()}\n").join("")
-  io.with_stdout(add => add(lines)) catch e { fail Failure.write_failed("{e}") }
+  page = text_page.render(options.title, parallel.map(chosen, graded => Key(graded.puzzle)))
+  io.save_or_print(options.out?.path(), add => add(page)) catch e {
+    fail Failure.write_failed("{e}")
+  }
 }
 
 fn tell(message: Str) { Log.line("wordsums: {system.unquoted_line(message)}") }

@@ -1,27 +1,68 @@
 // These tests run the real main on a simulated machine.
-import server/scenarios { CommandResult, run_command, write_file }
+import server/scenarios { CommandResult, read_file, run_command, write_file }
 
 fn with_tool(scene: fn()) {
   scenarios.run(main, autostart: false, files: [("list", "send\nmore\nmoney\n")], scene)
 }
 
+const found_one =
+  "wordsums: 3 words, 5 sums tried, 1 with exactly one solution (1 easy, 0 medium, 0 hard)\n"
+
+const advice = "More words or a larger --addends may help"
+
 test "the list comes from a file or from standard input" with scenarios {
   with_tool(() => {
-    expect run_command("list") == CommandResult { stdout: "SEND + MORE = MONEY\n" }
-    expect run_command("", input: "Send, more, MONEY") == run_command("list")
+    result = run_command("list")
+    expect result.exit_code == 0 and result.stderr == found_one
+    expect result.stdout.contains("SEND + MORE = MONEY")
+    expect run_command("", input: "Send, more, MONEY") == result
   })
 }
 
-test "a list that yields nothing is reported, and no spelling is bent to help it" with scenarios {
+test "the page can be saved, but not over the list" with scenarios {
   with_tool(() => {
-    expect run_command("", input: "send more mon-ey") == CommandResult {
+    expect run_command("list -o page") == CommandResult { stderr: found_one }
+    expect read_file("page") == run_command("list").stdout
+    expect run_command("list -o list") == CommandResult {
+      exit_code: 2,
+      stderr: "wordsums: the page would overwrite the word list\n",
+    }
+
+    expect read_file("list") == "send\nmore\nmoney\n"
+    expect run_command("list -o missing/page").exit_code == 3
+  })
+}
+
+test "a list that yields nothing makes no page, and no spelling is bent to help it" with scenarios {
+  with_tool(() => {
+    expect run_command("-o page", input: "send more mon-ey") == CommandResult {
       exit_code: 1,
       stderr: """
         wordsums: left out "mon-ey", which isn't all letters
-        wordsums: this list yields no sum with exactly one solution
+        wordsums: 2 words, 2 sums tried, 0 with exactly one solution (0 easy, 0 medium, 0 hard)
+        wordsums: this list yields no puzzle. {advice}
 
         """,
     }
+
+    expect read_file("page") is none
+    expect run_command("", input: "").exit_code == 1
+  })
+}
+
+test "no other grade stands in for the one that was asked for" with scenarios {
+  with_tool(() => {
+    expect run_command("list --grade easy") == run_command("list")
+    expect run_command("list --grade hard") == CommandResult {
+      exit_code: 1,
+      stderr: "{found_one}wordsums: this list yields no hard puzzle. {advice}\n",
+    }
+  })
+}
+
+test "a number out of range is refused" with scenarios {
+  with_tool(() => {
+    for option in ["-n 0", "-a 1", "-a 11"] { expect run_command("list {option}").exit_code == 2 }
   })
 }
 

@@ -19,9 +19,8 @@ expect_text() {
 }
 
 echo 'send more money' > in
-echo 'SEND + MORE = MONEY' > expected
 expect_exit 0 "$PROGRAM" in
-diff expected out
+expect_text out 'SEND + MORE = MONEY'
 
 expect_exit 2 "$PROGRAM" missing
 expect_text err 'no such file or folder'
