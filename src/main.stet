@@ -6,16 +6,19 @@ import system
 import ./keys { Key }
 import ./puzzles { AddendCount, Harvest }
 import ./ranking { Grade, Graded }
+import ./svg_page
 import ./text_page
 import ./words
 
 type PuzzleCount = Size where it >= 1
+type Format = svg | text
 
 // Finds sums such as SEND + MORE = MONEY in a word list, and makes a page of them with a worked
 // key.
 data Options {
   list: cli.File?,                        // the word list, or else standard input
   out: cli.File?,                         // save the page here, and don't print it
+  format: Format = :svg,                  // what kind of page to make
   title: Text = "Sums Spelled in Words",  // the page's heading
   count: PuzzleCount = 6,                 // put up to N sums on the page
   grade: Grade?,                          // use only sums of this grade, and not a mix
@@ -25,6 +28,7 @@ data Options {
 Options is cli.Cli {
   list as "WORDS",
   out as "-o --out",
+  format as "-f --format",
   title as "-t --title",
   count as "-n --count",
   grade as "-g --grade",
@@ -73,7 +77,12 @@ fn run(options: Options) {
     )
   }
 
-  page = text_page.render(options.title, parallel.map(chosen, graded => Key(graded.puzzle)))
+  worked = parallel.map(chosen, graded => Key(graded.puzzle))
+  page = match options.format {
+    :svg => svg_page.render(options.title, worked)
+    :text => text_page.render(options.title, worked)
+  }
+
   io.save_or_print(options.out?.path(), add => add(page)) catch e {
     fail Failure.write_failed("{e}")
   }

@@ -14,7 +14,8 @@ test "the list comes from a file or from standard input" with scenarios {
   with_tool(() => {
     result = run_command("list")
     expect result.exit_code == 0 and result.stderr == found_one
-    expect result.stdout.contains("SEND + MORE = MONEY")
+    expect result.stdout.starts_with("<svg ")
+    expect run_command("list -f text").stdout.contains("SEND + MORE = MONEY")
     expect run_command("", input: "Send, more, MONEY") == result
   })
 }

@@ -19,7 +19,7 @@ expect_text() {
 }
 
 echo 'send more money' > in
-expect_exit 0 "$PROGRAM" in
+expect_exit 0 "$PROGRAM" in --format text
 expect_text out 'SEND + MORE = MONEY'
 
 expect_exit 2 "$PROGRAM" missing

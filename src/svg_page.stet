@@ -1,0 +1,125 @@
+// The puzzles as an SVG page. It's as wide as A4, and as long as it needs to be.
+import unicode/wrapping
+import ./keys { Key }
+import ./ranking { Grade }
+import ./svg { Area, Color, Drawing, Style }
+import ./wording
+
+const page_width = 794.0
+const margin = 44.0
+const inner_width = page_width - 2.0 * margin
+const card_gap = 14.0
+const card_padding = 12.0
+const prose_size = 12.0
+const line_height = 17.0
+
+// `y` is how far down the page has been filled.
+type Page { drawing: Drawing, y: F64 }
+
+pub fn render(title: Str, all: [Key]) -> Text {
+  require all.size > 0
+
+  var page = Page { drawing: Drawing(), y: margin }
+  page.heading(title, 36.0, wording.instructions)
+  page.cards(all)
+  page.drawing.file(title, page_width, page.y + margin)
+}
+
+table color_of(grade: Grade) -> Color {
+  :easy   => :green
+  :medium => :amber
+  :hard   => :red
+}
+
+fn wrap(text: Str, width: F64) -> List<Text> {
+  wrapping.at_spaces(text, width / prose_size, word => svg.text_width(word))
+}
+
+fn Page.heading(edit self, title: Str, largest: F64, note: Str) {
+  size = min(largest, inner_width / (1.15 * svg.text_width(title)))
+  center = page_width / 2.0
+  @y += largest
+  @drawing.text(center, @y, Style { size, face: :serif, is_bold: true, anchor: :middle }, title)
+  @y += 10.0
+  for row in wrap(note, 0.75 * inner_width) {
+    @y += line_height
+    @drawing.text(center, @y, Style { size: prose_size, color: :faint, anchor: :middle }, row)
+  }
+
+  @y += 22.0
+}
+
+fn Page.cards(edit self, all: [Key]) {
+  per_row = if all.size is 1 | 2 | 4 { 2 } else { 3 }
+  pitch = (inner_width + card_gap) / F64(per_row)
+  for first in 0..all.size by per_row {
+    row = all[first..].first_items(per_row)
+    addends = row.map(key => key.puzzle.sum.addends.size).max() else panic("a row has a card")
+    height = 136.0 + 32.0 * F64(addends)
+    left = (page_width + card_gap - pitch * F64(row.size)) / 2.0
+    for at, key in row {
+      @card(
+        Area { x: left + pitch * F64(at), y: @y, width: pitch - card_gap, height },
+        first + at + 1,
+        key,
+      )
+    }
+
+    @y += height + card_gap
+  }
+}
+
+fn Page.card(edit self, area: Area, number: Int, key: Key) {
+  @drawing.box(area, :card, :rule)
+  x = area.x + card_padding
+  width = area.width - 2.0 * card_padding
+  @drawing.text(x, area.y + 25.0, Style { size: 18.0, face: :serif, is_bold: true }, "{number}")
+  grade = Style { size: 11.0, color: color_of(key.grade), is_bold: true, anchor: :end }
+  @drawing.text(x + width, area.y + 23.0, grade, key.grade.name.upper_ascii())
+
+  sum = key.puzzle.sum
+  cell = min(26.0, width / F64(sum.total.size + 1))
+  grid = Grid {
+    right: x + (width + cell * F64(sum.total.size + 1)) / 2.0,
+    top: area.y + 34.0,
+    cell,
+  }
+
+  @addition(grid, sum.words())
+  @blanks(Area { x, y: area.y + area.height - 48.0, width, height: 22.0 }, sum.letters.sorted())
+}
+
+// A box for the solver to write each letter's digit in.
+fn Page.blanks(edit self, area: Area, letters: [Char]) {
+  pitch = min(24.0, area.width / F64(letters.size))
+  left = area.x + (area.width - pitch * F64(letters.size)) / 2.0
+  style = Style { size: 11.0, color: :faint, anchor: :middle }
+  for at, letter in letters {
+    x = left + pitch * F64(at)
+    @drawing.box(Area { ..area, x: x + 1.5, width: pitch - 3.0 }, :paper, :rule)
+    @drawing.text(x + pitch / 2.0, area.y + area.height + 14.0, style, "{letter}")
+  }
+}
+
+// Where a sum's rows and columns go.
+type Grid { right: F64, top: F64, cell: F64 }
+
+fn Grid.x(self, place: Int) -> F64 { @right - @cell * (F64(place) + 0.5) }
+fn Grid.y(self, row: Int) -> F64 { @top + 1.25 * @cell * F64(row) }
+
+// The last row is the total.
+fn Page.addition(edit self, grid: Grid, rows: [Text]) {
+  style = Style { size: 0.95 * grid.cell, is_bold: true, anchor: :middle }
+  last = rows.size - 1
+  for at, row in rows {
+    baseline = grid.y(at) + grid.cell * if at == last { 1.3 } else { 1.0 }
+    for place, symbol in row.char_list().reversed() {
+      @drawing.text(grid.x(place), baseline, style, "{symbol}")
+    }
+  }
+
+  sign_x = grid.x(rows[last].char_count())
+  @drawing.text(sign_x, grid.y(last - 1) + grid.cell, Style { ..style, is_bold: false }, "+")
+  rule_y = grid.y(last) + 0.15 * grid.cell
+  @drawing.line((sign_x - grid.cell / 2.0, rule_y), (grid.right, rule_y), :ink)
+}
