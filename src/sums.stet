@@ -110,6 +110,17 @@ pub fn Sum.numbers(self, digits: [Digit]) -> List<Text> {
   @rows().map(row => row.map(letter => "{digits[letter]}").join(""))
 }
 
+// What's carried into each column, by its place.
+pub fn Sum.carries(self, digits: [Digit]) -> List<Int> {
+  var carries: List<Int> = [0]
+  for place in 0..@total.size - 1 {
+    column = @addends.filter_map(word => letter_at(word, place)).sum(letter => digits[letter])
+    carries.push((column + carries[place]) / 10)
+  }
+
+  carries
+}
+
 pub fn Sum.in_letters(self) -> Text { on_one_line(@words()) }
 pub fn Sum.in_digits(self, digits: [Digit]) -> Text { on_one_line(@numbers(digits)) }
 

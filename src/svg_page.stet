@@ -1,9 +1,10 @@
-// The puzzles as an SVG page. It's as wide as A4, and as long as it needs to be.
+// The puzzles and their keys as an SVG page. It's as wide as A4, and as long as it needs to be.
 import unicode/wrapping
 import ./keys { Key }
+import ./puzzles { Puzzle }
 import ./ranking { Grade }
 import ./svg { Area, Color, Drawing, Style }
-import ./wording
+import ./wording { Line }
 
 const page_width = 794.0
 const margin = 44.0
@@ -12,6 +13,9 @@ const card_gap = 14.0
 const card_padding = 12.0
 const prose_size = 12.0
 const line_height = 17.0
+const answer_width = 150.0
+const label_width = 66.0
+const trial_indent = 14.0
 
 // `y` is how far down the page has been filled.
 type Page { drawing: Drawing, y: F64 }
@@ -22,6 +26,9 @@ pub fn render(title: Str, all: [Key]) -> Text {
   var page = Page { drawing: Drawing(), y: margin }
   page.heading(title, 36.0, wording.instructions)
   page.cards(all)
+  page.cutting_line()
+  page.heading("Key", 26.0, wording.legend)
+  for at, key in all { page.worked_key(at + 1, key) }
   page.drawing.file(title, page_width, page.y + margin)
 }
 
@@ -35,11 +42,20 @@ fn wrap(text: Str, width: F64) -> List<Text> {
   wrapping.at_spaces(text, width / prose_size, word => svg.text_width(word))
 }
 
+// A long title is made smaller, to fit.
+fn title_style(title: Str, largest: F64, width: F64) -> Style {
+  Style { size: min(largest, width / (1.15 * svg.text_width(title))), face: :serif, is_bold: true }
+}
+
 fn Page.heading(edit self, title: Str, largest: F64, note: Str) {
-  size = min(largest, inner_width / (1.15 * svg.text_width(title)))
   center = page_width / 2.0
   @y += largest
-  @drawing.text(center, @y, Style { size, face: :serif, is_bold: true, anchor: :middle }, title)
+  @drawing.text(
+    center,
+    @y,
+    Style { ..title_style(title, largest, inner_width), anchor: :middle },
+    title,
+  )
   @y += 10.0
   for row in wrap(note, 0.75 * inner_width) {
     @y += line_height
@@ -100,6 +116,76 @@ fn Page.blanks(edit self, area: Area, letters: [Char]) {
     @drawing.text(x + pitch / 2.0, area.y + area.height + 14.0, style, "{letter}")
   }
 }
+
+fn Page.cutting_line(edit self) {
+  @y += 22.0
+  @drawing.line((0.0, @y), (page_width, @y), :faint, is_dashed: true)
+  @y += 22.0
+}
+
+fn Page.worked_key(edit self, number: Int, key: Key) {
+  @drawing.line((margin, @y), (page_width - margin, @y), :rule)
+  @y += 26.0
+  title = "{number}. {key.puzzle.sum.in_letters()}"
+  @drawing.text(margin, @y, title_style(title, 16.0, 0.8 * inner_width), title)
+  grade = Style { size: prose_size, color: color_of(key.grade), is_bold: true, anchor: :end }
+  @drawing.text(page_width - margin, @y, grade, wording.difficulty(key))
+
+  @y += 6.0
+  answer_bottom = @answer(key.puzzle)
+  for line in wording.lines(key) { @key_line(line, color_of(key.grade)) }
+  @y = max(@y, answer_bottom) + 20.0
+}
+
+// Draws the sum in digits, with its carries above and its columns' numbers below, and returns where
+// that ends.
+fn Page.answer(edit self, puzzle: Puzzle) -> F64 {
+  numbers = puzzle.sum.numbers(puzzle.answer)
+  cells = F64(puzzle.sum.total.size + 1)
+  cell = min(20.0, answer_width / cells)
+  grid = Grid { right: margin + cell * cells, top: @y + 22.0, cell }
+  @addition(grid, numbers)
+
+  small = Style { size: 0.5 * cell, color: :faint, anchor: :middle }
+  bottom = grid.y(numbers.size) + cell
+  @drawing.text(margin + cell / 2.0, bottom, small, "col")
+  for place, carry in puzzle.sum.carries(puzzle.answer) {
+    if carry > 0 {
+      @drawing.text(grid.x(place), grid.top, Style { ..small, color: :red }, "{carry}")
+    }
+
+    @drawing.text(grid.x(place), bottom, small, "{place + 1}")
+  }
+
+  bottom
+}
+
+fn Page.key_line(edit self, line: Line, trial_color: Color) {
+  left = margin + answer_width + 16.0
+  label_x = left + trial_indent * F64(line.depth)
+  x = label_x + label_width
+  top = @y
+  @y += 2.0
+  @drawing.text(label_x, @y + line_height, Style { size: 11.0, color: :faint }, line.label)
+
+  // The conclusion is bold, and may begin partway through any row.
+  reason = unbroken(line.reason)
+  var done = 0
+  for row in wrap("{reason} {unbroken(line.conclusion)}", page_width - margin - x) {
+    @y += line_height
+    plain = (reason.size + 1 - done).clamp(0, row.size)
+    @drawing.text(x, @y, Style { size: prose_size }, row[..plain], row[plain..])
+    done += row.size + 1
+  }
+
+  for depth in 0..line.depth {
+    bar_x = left + trial_indent * F64(depth) + 4.0
+    @drawing.line((bar_x, top + 5.0), (bar_x, @y + 5.0), trial_color)
+  }
+}
+
+// Keeps a row from ending in the middle of "E = 5".
+fn unbroken(text: Str) -> Text { text.replace(" = ", "\u{a0}=\u{a0}") }
 
 // Where a sum's rows and columns go.
 type Grid { right: F64, top: F64, cell: F64 }

@@ -12,7 +12,7 @@ fn labels(page: Str) -> List<Label> {
     (tag, rest) = element.cut('>')
     inside = (rest else "").cut_text("</text>").0
     text = inside.replace("<tspan font-weight='bold'>", "").replace("</tspan>", "")
-    Label { x: attribute(tag, "x"), y: attribute(tag, "y"), text }
+    Label { x: attribute(tag, "x"), y: attribute(tag, "y"), text: text.replace("&#39;", "'") }
   })
 }
 
@@ -39,4 +39,15 @@ test "everything is on the page, however many sums there are and however long" {
   for label in labels(page) {
     expect margin <= label.x <= page_width - margin and margin <= label.y <= height - margin
   }
+}
+
+test "the answer is drawn between its carries and its columns' numbers" {
+  all = labels(render("", [Key(puzzle_of("send more money"))]))
+  expect ["7", "6", "9"].map(top => column_below(all, top)) == ["7521", "16852", "9104"]
+}
+
+test "every line of a key is drawn whole" {
+  key = Key(puzzle_of("forty ten ten sixty"))
+  drawn = labels(render("", [key])).map(label => label.text).join(" ").replace("\u{a0}", " ")
+  expect drawn.ends_with(wording.lines(key).map(line => "{line.label} {line.sentence()}").join(" "))
 }
