@@ -5,12 +5,11 @@ import parallel
 import system
 import ./keys { Key }
 import ./puzzles { AddendCount, Harvest }
-import ./ranking { Grade, Graded }
+import ./ranking { Grade, Graded, PuzzleCount }
 import ./svg_page
 import ./text_page
 import ./words
 
-type PuzzleCount = Size where it >= 1
 type Format = svg | text
 
 // Finds sums such as SEND + MORE = MONEY in a word list, and makes a page of them with a worked

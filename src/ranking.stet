@@ -4,6 +4,7 @@ import ./puzzles { Puzzle }
 import ./trials
 
 pub type Grade = easy | medium | hard
+pub type PuzzleCount = Int where it >= 1
 
 pub fn grade_of(trial_count: Int) -> Grade {
   claim (result == :easy) == (trial_count == 0)
@@ -20,7 +21,11 @@ pub data Graded { puzzle: Puzzle, trial_count: Int, step_count: Int }
 
 pub fn Graded.grade(self) -> Grade { grade_of(@trial_count) }
 
-fn Graded.rank(self) -> (Int, Int) { (@trial_count, @step_count) }
+// A sum that doubles a word has few steps, so without the middle part such sums would fill the
+// page.
+fn Graded.rank(self) -> (Int, Bool, Int) {
+  (@trial_count, @puzzle.sum.repeats_a_word(), @step_count)
+}
 
 pub fn grade_all(all: [Puzzle]) -> List<Graded> {
   parallel.map(all, puzzle => {
@@ -30,7 +35,7 @@ pub fn grade_all(all: [Puzzle]) -> List<Graded> {
 }
 
 // The wanted grades take turns to supply a puzzle. The result has the least trial first.
-pub fn choose(all: [Graded], wanted: [Grade], count: Size) -> List<Graded> {
+pub fn choose(all: [Graded], wanted: [Grade], count: PuzzleCount) -> List<Graded> {
   claim result.size <= count
   claim every i in 1..result.size { result[i - 1].trial_count <= result[i].trial_count }
 

@@ -18,7 +18,7 @@ test "a page with room for all has each puzzle of the wanted grade once" {
 
 test "sums with new words are preferred, and a missing grade leaves no gap" {
   all = [
-    Graded { puzzle: puzzle_of("send more money"), trial_count: 0, step_count: 9 },
+    Graded { puzzle: puzzle_of("hail hail chill"), trial_count: 0, step_count: 9 },
     Graded { puzzle: puzzle_of("logs logs sleep"), trial_count: 0, step_count: 5 },
     Graded { puzzle: puzzle_of("logs logs sleet"), trial_count: 0, step_count: 5 },
   ]
@@ -26,4 +26,11 @@ test "sums with new words are preferred, and a missing grade leaves no gap" {
   expect choose(all, Grade.all, 2) == [all[1], all[0]]
   expect choose(all, Grade.all, 3) == [all[1], all[2], all[0]]
   expect choose(all, [:hard], 3) == []
+}
+
+test "a sum of different words comes before a doubled word, unless it needs more trial" {
+  doubled = Graded { puzzle: puzzle_of("tree tree storm"), trial_count: 1, step_count: 5 }
+  varied = Graded { puzzle: puzzle_of("send more money"), trial_count: 1, step_count: 9 }
+  expect choose([doubled, varied], Grade.all, 1) == [varied]
+  expect choose([doubled, Graded { ..varied, trial_count: 2 }], Grade.all, 1) == [doubled]
 }

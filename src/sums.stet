@@ -99,6 +99,10 @@ pub fn Sum.begins_a_word(self, letter: Int) -> Bool {
   @total[0] == letter or @addends.any(word => word[0] == letter)
 }
 
+pub fn Sum.repeats_a_word(self) -> Bool {
+  @addends.any(word => @addends.count(other => other == word) > 1)
+}
+
 // The addends, and then the total.
 pub fn Sum.rows(self) -> List<Spelling> { @addends + [@total] }
 
