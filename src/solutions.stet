@@ -50,9 +50,10 @@ fn search(sum: Sum, edit chosen: List<Digit>, width: Size, carry: Digit) -> Solu
     if completes(sum, chosen, digits) { allows(result, digits) }
   }
 
-  if width > 0 and shortfall(sum, chosen, width - 1) is some(short) {
-    carry_in = 10 * carry + short
-    proof next_column(sum, chosen, width - 1, carry, short)
+  column = if width > 0 { shortfall(sum, chosen, width - 1) } else { none }
+  if column is some(short) and short.per_next == 0 {
+    carry_in = 10 * carry + short.known
+    proof next_column(sum, chosen, width - 1, carry, short.known)
     if not 0 <= carry_in < sum.addends.size { return :impossible }
     return search(sum, edit chosen, width - 1, carry_in)
   }
@@ -70,6 +71,11 @@ fn search(sum: Sum, edit chosen: List<Digit>, width: Size, carry: Digit) -> Solu
     invariant found is not :several(_, _)
     invariant every digits: List<Digit> {
       if completes(sum, chosen, digits) and digits[chosen.size] < digit { allows(found, digits) }
+    }
+
+    if column is some(short) and not 0 <= 10 * carry + short.with_next(digit) < sum.addends.size {
+      proof column_rules_out(sum, chosen, width - 1, carry, short, digit)
+      continue
     }
 
     if chosen.has(digit) { continue }
@@ -91,30 +97,42 @@ fn search(sum: Sum, edit chosen: List<Digit>, width: Size, carry: Digit) -> Solu
   found
 }
 
-// The total's digit in a column, less the digits above it. It's none until they're all chosen.
-fn shortfall(sum: Sum, chosen: [Digit], place: Size) -> Int? {
-  claim if chosen.size == sum.letters.size { result is not none }
+// The total's digit in a column less the digits above it, in terms of the next letter's digit.
+type Shortfall { known: Int = 0, per_next: Int = 0 }
+
+fn Shortfall.with_next(self, digit: Digit) -> Int { @known + @per_next * digit }
+
+// Returns none if the column has a letter that comes after the next.
+fn shortfall(sum: Sum, chosen: [Digit], place: Size) -> Shortfall? {
+  claim if chosen.size == sum.letters.size { result is some(short) and short.per_next == 0 }
   claim if result is some(short) {
     every digits: List<Digit> {
-      if chosen.is_prefix_of(digits) { short == exact_shortfall(sum, digits, place) }
+      if chosen.is_prefix_of(digits) {
+        short.given(digits, chosen.size) == exact_shortfall(sum, digits, place)
+      }
     }
   }
 
-  var short: Int = try chosen_digit(sum.total, chosen, place)
+  var short = try share_of(sum.total, chosen, place)
   for at, word in sum.addends {
+    invariant if chosen.size == sum.letters.size { short.per_next == 0 }
     invariant every digits: List<Digit> {
       if chosen.is_prefix_of(digits) {
-        short == digit_at(sum.total, digits, place) - column_sum(sum.addends[..at], digits, place)
+        short.given(digits, chosen.size)
+          == digit_at(sum.total, digits, place) - column_sum(sum.addends[..at], digits, place)
       }
     }
 
-    short -= try chosen_digit(word, chosen, place)
+    share = try share_of(word, chosen, place)
+    short.known -= share.known
+    short.per_next -= share.per_next
   }
 
   short
 }
 
-fn chosen_digit(word: [Letter], chosen: [Digit], place: Size) -> Digit? {
-  letter = letter_at(word, place) else return 0
-  chosen.get(letter)
+fn share_of(word: [Letter], chosen: [Digit], place: Size) -> Shortfall? {
+  letter = letter_at(word, place) else return Shortfall {}
+  if letter == chosen.size { return Shortfall { per_next: 1 } }
+  Shortfall { known: try chosen.get(letter) }
 }

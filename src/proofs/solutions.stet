@@ -28,6 +28,10 @@ spec fn exact_shortfall(sum: Sum, digits: [Digit], place: Int) -> Int {
   digit_at(sum.total, digits, place) - column_sum(sum.addends, digits, place)
 }
 
+spec fn Shortfall.given(self, digits: [Digit], next: Int) -> Int {
+  @known + @per_next * (digits.get(next) else 0)
+}
+
 // What the rightmost `width` columns have to carry out, for the others to add up.
 spec fn owed(sum: Sum, digits: [Digit], width: Int) -> Int {
   head(sum.total, digits, width) - head_sum(sum.addends, digits, width)
@@ -120,6 +124,31 @@ proof fn next_column(sum: Sum, chosen: [Digit], place: Int, carry: Int, short: I
   prove every digits: List<Digit> {
     if completes(sum, chosen, digits) { 0 <= 10 * carry + short < sum.addends.size }
   } by {
+    carry_is_small(sum, digits, place)
+  }
+}
+
+proof fn column_rules_out(
+  sum: Sum,
+  chosen: [Digit],
+  place: Int,
+  carry: Int,
+  short: Shortfall,
+  digit: Digit,
+) {
+  require place >= 0, is_on_track(sum, chosen, place + 1, carry), chosen.size < sum.letters.size
+  require every digits: List<Digit> {
+    if chosen.is_prefix_of(digits) {
+      short.given(digits, chosen.size) == exact_shortfall(sum, digits, place)
+    }
+  }
+
+  require not 0 <= 10 * carry + short.known + short.per_next * digit < sum.addends.size
+
+  claim every digits: List<Digit> {
+    if completes(sum, chosen, digits) { digits[chosen.size] != digit }
+  } by {
+    owed_step(sum, digits, place)
     carry_is_small(sum, digits, place)
   }
 }
