@@ -6,6 +6,10 @@ import ./sums { Sum, letter_at }
 // Working through more unknown letters than this at once would be trial and error in disguise.
 const max_open_letters = 3
 
+// Nobody would think to combine columns that are further apart, and the pairs of a very long word
+// would fill the memory.
+const max_column_distance = 8
+
 pub type Source =
   | column(Size)
   | added(Size, Size)
@@ -16,12 +20,14 @@ pub data Term { unknown: Unknown, factor: Int }
 // The terms add up to 0. Each has a different unknown, and none has a factor of 0.
 pub type Equation { pub readonly source: Source, pub readonly terms: List<Term> = [] }
 
-// Every column, and every sum or difference of two columns in which at least two letters cancel.
+// Every column, and every sum or difference of two nearby columns in which at least two letters
+// cancel.
 pub fn all_of(sum: Sum) -> List<Equation> {
   columns = List.filled_by(sum.total.size, place => column(sum, place))
   var all = columns.reversed()
   for high, left in columns {
-    for low, right in columns[..high] {
+    for low in max(high - max_column_distance, 0)..high {
+      right = columns[low]
       for (source, sign) in [(Source.added(high, low), 1), (Source.subtracted(high, low), -1)] {
         canceled = right.terms.count(term => {
           term.unknown is :letter(_)

@@ -29,3 +29,7 @@ test "every equation holds for the numbers behind a sum" (numbers: Numbers) {
     expect equation.terms.sum(term => term.factor * true_digit(sum, answer, term.unknown)) == 0
   }
 }
+
+test "a very long word has only a few equations for each column" {
+  expect all_of(sum_of("{"a".repeat(999)} b b{"c".repeat(999)}")).size < 9 * 1000
+}
