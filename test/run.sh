@@ -22,6 +22,14 @@ echo 'send more money' > in
 expect_exit 0 "$PROGRAM" in --format text
 expect_text out 'SEND + MORE = MONEY'
 
+expect_exit 0 "$PROGRAM" in --out page.svg
+expect_text page.svg '</svg>'
+
+echo 'sun beach' > barren
+expect_exit 1 "$PROGRAM" barren --out none.svg
+expect_text err 'yields no puzzle'
+test ! -e none.svg
+
 expect_exit 2 "$PROGRAM" missing
 expect_text err 'no such file or folder'
 
