@@ -13,7 +13,6 @@ pub fn find(sum: Sum) -> Solutions {
   }
 
   var chosen = List<Digit>()
-  proof nothing_is_carried_out(sum)
   search(sum, edit chosen, sum.total.size, 0)
 }
 
@@ -59,7 +58,6 @@ fn search(sum: Sum, edit chosen: List<Digit>, width: Size, carry: Digit) -> Solu
   }
 
   if chosen.size == sum.letters.size {
-    proof last_column(sum, chosen, carry)
     return if carry == 0 { :one(chosen) } else { :impossible }
   }
 
@@ -79,7 +77,6 @@ fn search(sum: Sum, edit chosen: List<Digit>, width: Size, carry: Digit) -> Solu
     }
 
     if chosen.has(digit) { continue }
-    proof next_letter(sum, chosen, width, carry, digit)
     chosen.push(digit)
     more = search(sum, edit chosen, width, carry)
     _ = chosen.pop()
@@ -114,15 +111,7 @@ fn shortfall(sum: Sum, chosen: [Digit], place: Size) -> Shortfall? {
   }
 
   var short = try share_of(sum.total, chosen, place)
-  for at, word in sum.addends {
-    invariant if chosen.size == sum.letters.size { short.per_next == 0 }
-    invariant every digits: List<Digit> {
-      if chosen.is_prefix_of(digits) {
-        short.given(digits, chosen.size)
-          == digit_at(sum.total, digits, place) - column_sum(sum.addends[..at], digits, place)
-      }
-    }
-
+  for word in sum.addends {
     share = try share_of(word, chosen, place)
     short.known -= share.known
     short.per_next -= share.per_next

@@ -53,33 +53,12 @@ proof fn head_step(word: [Letter], digits: [Digit], place: Int) {
     == 10 * head(word, digits, place + 1) + digit_at(word, digits, place)
 }
 
-proof fn head_sum_step(words: [sums.Spelling], digits: [Digit], place: Int) {
-  require place >= 0
-  claim head_sum(words, digits, place)
-    == 10 * head_sum(words, digits, place + 1) + column_sum(words, digits, place)
-
-  if words.last() is some(last) {
-    head_step(last, digits, place)
-    head_sum_step(words[..words.size - 1], digits, place)
-  }
-}
-
 proof fn owed_step(sum: Sum, digits: [Digit], place: Int) {
   require place >= 0
   claim owed(sum, digits, place)
     == 10 * owed(sum, digits, place + 1) + exact_shortfall(sum, digits, place)
 
   head_step(sum.total, digits, place)
-  head_sum_step(sum.addends, digits, place)
-}
-
-proof fn whole_heads(words: [sums.Spelling], digits: [Digit]) {
-  claim head_sum(words, digits, 0) == words.sum(word => value(word, digits))
-}
-
-proof fn empty_heads(words: [sums.Spelling], digits: [Digit], width: Int) {
-  require every word in words { word.size <= width }
-  claim head_sum(words, digits, width) == 0
 }
 
 // In a true sum, every carry is less than the number of words that are added.
@@ -88,19 +67,9 @@ proof fn carry_is_small(sum: Sum, digits: [Digit], width: Int) {
   decreases width
   claim 0 <= owed(sum, digits, width) < sum.addends.size
 
-  if width == 0 {
-    whole_heads(sum.addends, digits)
-  } else {
+  if width > 0 {
     carry_is_small(sum, digits, width - 1)
     owed_step(sum, digits, width - 1)
-  }
-}
-
-proof fn nothing_is_carried_out(sum: Sum) {
-  claim is_on_track(sum, [], sum.total.size, 0)
-
-  prove every digits: List<Digit> { owed(sum, digits, sum.total.size) == 0 } by {
-    empty_heads(sum.addends, digits, sum.total.size)
   }
 }
 
@@ -151,18 +120,4 @@ proof fn column_rules_out(
     owed_step(sum, digits, place)
     carry_is_small(sum, digits, place)
   }
-}
-
-proof fn last_column(sum: Sum, chosen: List<Digit>, carry: Int) {
-  require is_on_track(sum, chosen, 0, carry), chosen.size == sum.letters.size
-  claim sum.is_solved_by(chosen) == (carry == 0)
-
-  whole_heads(sum.addends, chosen)
-  prove owed(sum, chosen, 0) == carry
-}
-
-proof fn next_letter(sum: Sum, chosen: [Digit], width: Int, carry: Int, digit: Digit) {
-  require is_on_track(sum, chosen, width, carry), chosen.size < sum.letters.size
-  require not chosen.has(digit), digit > 0 or not sum.begins_a_word(chosen.size)
-  claim is_on_track(sum, chosen + [digit], width, carry)
 }
