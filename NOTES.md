@@ -1,8 +1,26 @@
 # Notes
 
+## Open questions
+- Where does reasoning end and trial begin? The spec doesn't say. Here, reasoning is working through one column, or two nearby ones in which two letters cancel, with at most three letters still unknown. So is crossing off digits that one or two letters have used up, and placing a digit that only one of ten letters can take. Anything more is a trial. That makes SEND + MORE = MONEY easy.
+- Should a page have the easiest sums, or a mix? It has a mix, unless `--grade` is given.
+- May a word be added twice? It may, as in the well-known FORTY + TEN + TEN = SIXTY.
+
 ## Rules that must always hold
 1. Every sum on the page has exactly one solution, in which different letters are different digits and no word begins with zero.
 2. Every word on the page is a word from my list, spelled as I spelled it.
-3. A puzzle graded easy needs no trial and error, and one that needs less trial is never ranked after one that needs more.
+3. A puzzle graded easy needs no trial and error, and one that needs less trial is never put after one that needs more.
 4. Each line of the key follows from the lines before it, and the key ends at the solution.
 5. No good sum is overlooked. If the program says that my list yields nothing, that's true, and it makes no page.
+
+## Other rules
+- Words are shown in capitals, and entries that differ only in case are one word. É and E are different letters. A letter with no capital of its own, such as ß or ı, stays as it is.
+- A word with an accent or a mark that Unicode can't join to its letter is left out.
+- A phrase such as "new year" is two words.
+- Longer addends go on top, and another order of the same addends isn't another sum.
+- Every wrong case counts as a trial, even inside another trial, but the last case left doesn't. The solver looks one guess ahead to keep the count low, so it isn't always the least possible.
+- Among sums with equal trials, those of different words come first, and then those with fewer steps.
+- The grades take turns to fill the page. Each offers its best-ranked sums first, but holds back any that shares a word with one that it has already offered.
+- If there are fewer sums than `--count`, the page has them all. No other grade stands in for the one asked for.
+- The page is as wide as A4, and as long as its key needs.
+- A count of the sums tried and found goes to standard error.
+- The page is never saved over the named word list.
