@@ -34,23 +34,38 @@ pub data Harvest {
   puzzles: List<Puzzle> = [],
 }
 
-// A word may be added more than once, as in FORTY + TEN + TEN. Longer words are put on top.
-pub fn search(list: [Word], most_addends: AddendCount) -> Harvest {
-  longest_first = list.sorted_by(word => -word.size)
-  parts = parallel.map(list, total => {
-    candidates = longest_first.filter(word => word.size <= total.size and word != total)
-    var draft = Draft { total, most_addends }
-    if draft.admit_letters(total) { draft.extend(candidates) }
-    draft.harvest
-  })
+// A word may be added more than once, as in FORTY + TEN + TEN.
+pub spec fn is_choice(addends: [Word], list: [Word], most_addends: Int) -> Bool {
+  2 <= addends.size <= most_addends and every word in addends { list.has(word) }
+}
 
-  var whole = Harvest {}
-  for part in take parts {
-    whole.tried += part.tried
-    whole.puzzles.append(part.puzzles)
+// Longer words are put on top.
+pub fn search(list: [Word], most_addends: AddendCount) -> Harvest {
+  // Every word of every sum is a word of the list, and no sum adds more words than it may.
+  claim every puzzle in result.puzzles {
+    list.has(puzzle.sum.total_word()) and is_choice(puzzle.sum.addend_words(), list, most_addends)
   }
 
-  whole
+  longest_first = list.sorted_by(word => -word.size)
+  parts = parallel.map(list, total => search_for_total(total, longest_first, most_addends))
+  prove every word in longest_first { list.has(word) }
+  prove every part in parts {
+    every puzzle in part.puzzles { is_choice(puzzle.sum.addend_words(), list, most_addends) }
+  }
+
+  Harvest { tried: parts.sum(part => part.tried), puzzles: parts.flat_map(part => part.puzzles) }
+}
+
+fn search_for_total(total: Word, longest_first: [Word], most_addends: AddendCount) -> Harvest {
+  claim every puzzle in result.puzzles {
+    puzzle.sum.total_word() == total
+      and is_choice(puzzle.sum.addend_words(), longest_first, most_addends)
+  }
+
+  candidates = longest_first.filter(word => word.size <= total.size and word != total)
+  var draft = Draft { total, most_addends }
+  if draft.admit_letters(total) { draft.extend(candidates) }
+  draft.harvest
 }
 
 // A sum that's being put together, and what its total has yielded so far.
@@ -64,6 +79,15 @@ type Draft {
 
 // Tries each candidate as the next addend. They're in order of length, longest first.
 fn Draft.extend(edit self, candidates: [Word]) {
+  proved require @addends.size < @most_addends
+  claim self == Draft { ..old self, harvest: @harvest }
+  claim every puzzle in @harvest.puzzles {
+    (old @harvest).puzzles.has(puzzle)
+      or (puzzle.sum.total_word() == @total
+        and puzzle.sum.addends.size <= @most_addends
+        and every word in puzzle.sum.addend_words() { @addends.has(word) or candidates.has(word) })
+  }
+
   letter_count = @letters.size
   for at, word in candidates {
     // Even ten words add up to at most one more digit than the longest of them has.

@@ -53,6 +53,7 @@ pub fn Sum.of(addends: [Word], total: Word) -> Sum? {
   require 2 <= addends.size <= max_addends, every word in addends { word.size <= total.size }
 
   // The sum has exactly the words that it was given, letter for letter.
+  claim if result is some(sum) { sum.addend_words() == addends and sum.total_word() == total }
   claim if result is some(sum) {
     spells(sum.total, sum.letters, total)
       and sum.addends.size == addends.size
@@ -69,6 +70,14 @@ pub fn Sum.of(addends: [Word], total: Word) -> Sum? {
 pub spec fn spells(spelling: [Letter], letters: [Char], word: [Char]) -> Bool {
   spelling.size == word.size and every i in 0..word.size { letters.get(spelling[i]) == word[i] }
 }
+
+// A row of the sum, read back as a word.
+pub spec fn Sum.word_of(self, row: Spelling) -> Word {
+  row.map(letter => @letters.get(letter) else '?')
+}
+
+pub spec fn Sum.addend_words(self) -> [Word] { @addends.map(row => @word_of(row)) }
+pub spec fn Sum.total_word(self) -> Word { @word_of(@total) }
 
 fn letters_from_left(addends: [Word], total: Word) -> List<Char> {
   claim all_differ(result)
