@@ -1,5 +1,6 @@
 // Searches a word list for the sums that have exactly one solution.
 import parallel
+import ./ciphers { has_one_solution }
 import ./solutions
 import ./sums { Digit, Sum, max_addends }
 import ./words { Word }
@@ -25,8 +26,23 @@ pub fn Puzzle.of(sum: Sum) -> Puzzle? {
 
   claim if result is some(puzzle) { puzzle.sum == sum }
 
-  :one(answer) = solutions.find(sum) else return none
-  Puzzle { sum, answer }
+  // It's kept exactly when its words have one solution.
+  claim (result is not none) == has_one_solution(sum.addend_words(), sum.total_word())
+
+  match solutions.find(sum) {
+    :impossible => {
+      proof ciphers.no_answer(sum)
+      none
+    }
+    :several(first, second) => {
+      proof ciphers.two_answers(sum, first, second)
+      none
+    }
+    :one(answer) => {
+      proof ciphers.only_answer(sum, answer)
+      Puzzle { sum, answer }
+    }
+  }
 }
 
 pub data Harvest {

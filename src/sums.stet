@@ -23,6 +23,9 @@ pub type Sum {
     word.size <= @total.size and is_spelled_from(word, @letters.size)
   }
   claim is_spelled_from(@total, @letters.size)
+  claim every letter in 0..@letters.size {
+    @total.has(letter) or any word in @addends { word.has(letter) }
+  }
 
 pub spec fn all_differ<T: Exact>(items: [T]) -> Bool {
   every i in 0..items.size {
@@ -79,8 +82,13 @@ pub spec fn Sum.word_of(self, row: Spelling) -> Word {
 pub spec fn Sum.addend_words(self) -> [Word] { @addends.map(row => @word_of(row)) }
 pub spec fn Sum.total_word(self) -> Word { @word_of(@total) }
 
+pub spec fn appears_in(letter: Char, addends: [Word], total: Word) -> Bool {
+  total.has(letter) or any word in addends { word.has(letter) }
+}
+
 fn letters_from_left(addends: [Word], total: Word) -> List<Char> {
   claim all_differ(result)
+  claim every letter in result { appears_in(letter, addends, total) }
 
   var letters = List<Char>()
   for place in reverse 0..total.size {
