@@ -3,7 +3,7 @@
 import ./sums { Digit, Spelling, Sum, all_differ, appears_in }
 import ./words { Word }
 
-part proofs/ciphers
+part proofs/ciphers, proofs/suitable
 
 // Each letter stands for the digit at the same position. Any other letter stands for 0.
 pub data Cipher { letters: List<Char>, digits: List<Digit> }

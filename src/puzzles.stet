@@ -2,8 +2,10 @@
 import parallel
 import ./ciphers { has_one_solution }
 import ./solutions
-import ./sums { Digit, Sum, max_addends }
+import ./sums { Digit, Sum, all_differ, max_addends }
 import ./words { Word }
+
+part proofs/puzzles
 
 pub type AddendCount = Int where 2 <= it <= max_addends
 
@@ -55,32 +57,71 @@ pub spec fn is_choice(addends: [Word], list: [Word], most_addends: Int) -> Bool 
   2 <= addends.size <= most_addends and every word in addends { list.has(word) }
 }
 
+// Any sum of words at all, true or not.
+pub data WordSum { addends: List<Word>, total: Word }
+
+pub spec fn WordSum.is_good_for(self, list: [Word], most_addends: Int) -> Bool {
+  list.has(@total)
+    and is_choice(@addends, list, most_addends)
+    and has_one_solution(@addends, @total)
+}
+
+// Another order of the same addends isn't another sum.
+pub spec fn Puzzle.poses(self, sum: WordSum) -> Bool {
+  @sum.total_word() == sum.total and is_permutation(@sum.addend_words(), sum.addends)
+}
+
+pub spec fn Harvest.copies_of(self, sum: WordSum) -> Int {
+  @puzzles.count(puzzle => puzzle.poses(sum))
+}
+
 // Longer words are put on top.
 pub fn search(list: [Word], most_addends: AddendCount) -> Harvest {
+  proved require all_differ(list)
+
   // Every word of every sum is a word of the list, and no sum adds more words than it may.
   claim every puzzle in result.puzzles {
     list.has(puzzle.sum.total_word()) and is_choice(puzzle.sum.addend_words(), list, most_addends)
   }
 
-  longest_first = list.sorted_by(word => -word.size)
-  parts = parallel.map(list, total => search_for_total(total, longest_first, most_addends))
-  prove every word in longest_first { list.has(word) }
-  prove every part in parts {
-    every puzzle in part.puzzles { is_choice(puzzle.sum.addend_words(), list, most_addends) }
+  // No good sum is overlooked or found twice, and no other is found.
+  claim every sum: WordSum {
+    result.copies_of(sum) == Int(sum.is_good_for(list, most_addends))
   }
 
-  Harvest { tried: parts.sum(part => part.tried), puzzles: parts.flat_map(part => part.puzzles) }
+  longest_first = list.sorted_by(word => -word.size)
+  parts = parallel.map(list, total => search_for_total(total, longest_first, most_addends))
+  whole = Harvest {
+    tried: parts.sum(part => part.tried),
+    puzzles: parts.flat_map(part => part.puzzles),
+  }
+
+  prove every sum: WordSum {
+    whole.copies_of(sum) == Int(sum.is_good_for(list, most_addends))
+  } by {
+    same_choices(sum.addends, list, longest_first, most_addends)
+    parts_add_up(parts, list, longest_first, most_addends, sum)
+  }
+
+  proof only_good_sums(whole, list, most_addends)
+  whole
 }
 
 fn search_for_total(total: Word, longest_first: [Word], most_addends: AddendCount) -> Harvest {
-  claim every puzzle in result.puzzles {
-    puzzle.sum.total_word() == total
-      and is_choice(puzzle.sum.addend_words(), longest_first, most_addends)
+  proved require is_longest_first(longest_first)
+  claim every sum: WordSum {
+    result.copies_of(sum) == share(total, longest_first, most_addends, sum)
   }
 
   candidates = longest_first.filter(word => word.size <= total.size and word != total)
   var draft = Draft { total, most_addends }
-  if draft.admit_letters(total) { draft.extend(candidates) }
+  proof nothing_is_filtered_out(draft.plan(), longest_first, candidates)
+  if draft.admit_letters(total) {
+    draft.extend(candidates)
+  } else {
+    proof crowded_out(draft.plan(), candidates, draft.letters)
+  }
+
   draft.harvest
 }
 
@@ -93,26 +134,36 @@ type Draft {
   harvest: Harvest = Harvest {},
 }
 
-// Tries each candidate as the next addend. They're in order of length, longest first.
+// Tries each candidate as the next addend.
 fn Draft.extend(edit self, candidates: [Word]) {
-  proved require @addends.size < @most_addends
+  proved require is_longest_first(candidates),
+    @addends.size < @most_addends,
+    @plan().has_letters(@letters)
   claim self == Draft { ..old self, harvest: @harvest }
-  claim every puzzle in @harvest.puzzles {
-    (old @harvest).puzzles.has(puzzle)
-      or (puzzle.sum.total_word() == @total
-        and puzzle.sum.addends.size <= @most_addends
-        and every word in puzzle.sum.addend_words() { @addends.has(word) or candidates.has(word) })
-  }
+  claim has_gained(old @harvest, @harvest, @plan(), candidates, [])
 
+  spec plan = @plan()
   letter_count = @letters.size
   for at, word in candidates {
+    invariant self == Draft { ..old self, harvest: @harvest }
+    invariant has_gained(old @harvest, @harvest, plan, candidates, candidates[at..])
+
     // Even ten words add up to at most one more digit than the longest of them has.
-    if @addends.is_empty() and word.size < @total.size - 1 { break }
+    if @addends.is_empty() and word.size < @total.size - 1 {
+      proof rest_are_too_short(plan, candidates[at..])
+      break
+    }
+
+    proof with_or_without(plan, candidates, at)
     if @admit_letters(word) {
       @addends.push(word)
+      prove @plan() == plan.adding(word)
+      proof as_it_stands(@plan(), candidates[at..])
       if @addends.size >= 2 { @try_sum() }
       if @addends.size < @most_addends { @extend(candidates[at..]) }
       _ = @addends.pop()
+    } else {
+      proof crowded_out(plan.adding(word), candidates[at..], @letters)
     }
 
     @letters.truncate(letter_count)
@@ -121,6 +172,11 @@ fn Draft.extend(edit self, candidates: [Word]) {
 
 // Returns false as soon as there are more letters than digits.
 fn Draft.admit_letters(edit self, word: Word) -> Bool {
+  proved require all_differ(@letters)
+  claim self == Draft { ..old self, letters: @letters } and (old @letters).is_prefix_of(@letters)
+  claim all_differ(@letters) and (result or @letters.size > 10)
+  claim every letter in @letters { (old @letters).has(letter) or word.has(letter) }
+
   for letter in word {
     @letters.push_unique(letter)
     if @letters.size > 10 { return false }
@@ -130,7 +186,14 @@ fn Draft.admit_letters(edit self, word: Word) -> Bool {
 }
 
 fn Draft.try_sum(edit self) {
+  proved require @addends.size <= @most_addends
+  claim self == Draft { ..old self, harvest: @harvest }
+  claim every sum: WordSum {
+    @harvest.copies_of(sum) == (old @harvest).copies_of(sum) + @plan().yields([], sum)
+  }
+
   sum = Sum.of(@addends, @total) else panic("a draft has at most ten letters")
+  proof one_order_is_enough(@plan())
   @harvest.tried += 1
   if Puzzle.of(sum) is some(puzzle) { @harvest.puzzles.push(puzzle) }
 }

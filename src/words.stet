@@ -11,6 +11,8 @@ pub data WordList {
 
 // Words are separated by spaces, commas or line ends. A line that begins with # is a comment.
 pub fn parse(text: Str) -> WordList {
+  claim result.words.all_distinct(word => word)
+
   var words = Set<Word>(), left_out = Set<Text>()
   for line in text.trim_prefix("\u{feff}").split_in(line_ends) {
     if unicode.trim(line).starts_with("#") { continue }
