@@ -1,4 +1,5 @@
 // Sums for the other tests to work on.
+import random
 import ./boards { Unknown }
 import ./puzzles { Puzzle }
 import ./sums { Digit, Sum }
@@ -54,4 +55,17 @@ pub fn puzzle_of(text: Str) -> Puzzle {
 pub fn winter_puzzles() -> List<Puzzle> {
   list = words.parse("snow ice sleet frost storm skates tea toast roast trees star season")
   puzzles.search(list.words, 3).puzzles
+}
+
+// The numbers of a true sum, total last. The first addend has `width` digits, and later ones may be
+// ever shorter. The second is nearly as long, or the sum would seldom have just one solution. After
+// the first `different` addends, earlier ones are used again.
+pub fn drawn_numbers(edit rng: random.Rng, addends: Int, different: Int, width: Int) -> List<Int> {
+  var numbers = List<Int>()
+  for at in 0..addends {
+    least = Int(10).pow(width - 1 - rng.below(min(width, at * at + 1)))
+    numbers.push(if at < different { least + rng.below(9 * least) } else { numbers[rng.below(at)] })
+  }
+
+  numbers + [numbers.sum()]
 }
