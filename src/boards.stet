@@ -1,6 +1,6 @@
 // A solver's pencil marks: what each letter and each carry might still be.
 import ./digit_sets { DigitSet }
-import ./sums { Letter, Sum }
+import ./sums { Digit, Letter, Sum }
 
 // A carry is named by the place of the column that it goes into.
 pub type Unknown = letter(Letter) | carry(Size)
@@ -35,11 +35,21 @@ fn Board.position(self, unknown: Unknown) -> Int {
   }
 }
 
-pub fn Board.digits(self, unknown: Unknown) -> DigitSet { @marks[@position(unknown)] }
+pub fn Board.digits(self, unknown: Unknown) -> DigitSet {
+  claim every filling: Filling {
+    if @allows(filling) { result.has(filling.digit(unknown)) }
+  }
+
+  @marks[@position(unknown)]
+}
 
 pub fn Board.fact(self, unknown: Unknown) -> Fact { Fact { unknown, digits: @digits(unknown) } }
 
 pub fn Board.write(edit self, fact: Fact) {
+  claim every filling: Filling {
+    if (old self).allows(filling) and filling.meets(fact) { @allows(filling) }
+  }
+
   at = @position(fact.unknown)
   @marks[at] = fact.digits
 }
@@ -50,3 +60,28 @@ pub fn Board.knows_every_letter(self) -> Bool {
 
 // How many digits have still to be crossed off. It's 0 once the sum is solved.
 pub fn Board.doubt(self) -> Int { @marks.sum(digits => digits.count() - 1) }
+
+// One way to fill a board in, right or wrong: a digit for each letter, and then for each carry.
+pub spec data Filling { letter_count: Size, digits: List<Digit> }
+
+pub spec fn Filling.digit(self, unknown: Unknown) -> Digit {
+  match unknown {
+    :letter(letter) => @digits.get(letter) else 0
+    :carry(place) => @digits.get(@letter_count + place - 1) else 0
+  }
+}
+
+pub spec fn Filling.meets(self, fact: Fact) -> Bool { fact.digits.has(@digit(fact.unknown)) }
+
+// The findings are no dead end, and cross off none of the filling's digits.
+pub spec fn Filling.survives(self, findings: List<Fact>?) -> Bool {
+  findings is some(facts) and every fact in facts { @meets(fact) }
+}
+
+// The filling's letters are different digits, and none of its digits has been crossed off.
+pub spec fn Board.allows(self, filling: Filling) -> Bool {
+  filling.letter_count == @letter_count <= min(10, @marks.size)
+    and filling.digits.size == @marks.size
+    and (every at, marks in @marks { marks.has(filling.digits[at]) })
+    and sums.all_differ(filling.digits[..@letter_count])
+}

@@ -1,7 +1,7 @@
 // What the columns of a sum say, and what can be deduced from one such equation.
-import ./boards { Board, Fact, Unknown }
+import ./boards { Board, Fact, Filling, Unknown }
 import ./digit_sets { DigitSet }
-import ./sums { Sum, letter_at }
+import ./sums { Digit, Sum, letter_at }
 
 // Working through more unknown letters than this at once would be trial and error in disguise.
 const max_open_letters = 3
@@ -19,6 +19,20 @@ pub data Term { unknown: Unknown, factor: Int }
 
 // The terms add up to 0. Each has a different unknown, and none has a factor of 0.
 pub type Equation { pub readonly source: Source, pub readonly terms: List<Term> = [] }
+
+pub spec fn Equation.holds_for(self, filling: Filling) -> Bool {
+  are_well_formed(@terms, filling.letter_count) and total_of(@terms, filling) == 0
+}
+
+pub spec fn are_well_formed(terms: [Term], letter_count: Int) -> Bool {
+  terms.all_distinct(term => term.unknown) and every term in terms {
+    if term.unknown is :letter(letter) { letter < letter_count }
+  }
+}
+
+pub spec fn total_of(terms: [Term], filling: Filling) -> Int {
+  terms.sum(term => term.factor * filling.digit(term.unknown))
+}
 
 // Every column, and every sum or difference of two nearby columns in which at least two letters
 // cancel.
@@ -86,11 +100,37 @@ pub fn Equation.effort(self, board: Board) -> Int? {
 // Narrows each unknown to the digits with which the equation can hold, and returns those that
 // changed. Returns none if it can't hold at all.
 pub fn Equation.findings(self, board: Board) -> List<Fact>? {
+  claim every filling: Filling {
+    if board.allows(filling) and @holds_for(filling) { filling.survives(result) }
+  }
+
   if @effort(board) is none { return [] }
   var fitting = @terms.map(term => Fact { unknown: term.unknown, digits: digit_sets.empty })
   if not mark_fits(@terms, board, 0, digit_sets.empty, edit fitting) { return none }
   fitting.retain(fact => fact.digits != board.digits(fact.unknown))
   fitting
+}
+
+spec fn fits(filling: Filling, terms: [Term], board: Board, so_far: Int, used: DigitSet) -> Bool {
+  board.allows(filling)
+    and are_well_formed(terms, filling.letter_count)
+    and so_far + total_of(terms, filling) == 0
+    and every term in terms {
+      if term.unknown is :letter(_) { not used.has(filling.digit(term.unknown)) }
+    }
+}
+
+spec fn is_marked(filling: Filling, terms: [Term], fitting: [Fact]) -> Bool {
+  terms.size <= fitting.size
+    and every at, term in terms { fitting[at].digits.has(filling.digit(term.unknown)) }
+}
+
+spec fn keeps_marks(before: [Fact], now: [Fact]) -> Bool {
+  now.size == before.size and every at, fact in before {
+    now[at].unknown == fact.unknown and every digit: Digit {
+      if fact.digits.has(digit) { now[at].digits.has(digit) }
+    }
+  }
 }
 
 // Marks each digit with which these terms bring `so_far` to 0, and returns whether they can.
@@ -101,13 +141,33 @@ fn mark_fits(
   used: DigitSet,
   edit fitting: [Fact],
 ) -> Bool {
+  proved require terms.size <= fitting.size
+  claim keeps_marks(old fitting, fitting)
+  claim every filling: Filling {
+    if fits(filling, terms, board, so_far, used) { result and is_marked(filling, terms, fitting) }
+  }
+
   term = terms.last() else return so_far == 0
   at = terms.size - 1
   is_letter = term.unknown is :letter(_)
   choices = board.digits(term.unknown).without(if is_letter { used } else { digit_sets.empty })
   var can_hold = false
   for digit in choices.rising() {
+    invariant keeps_marks(old fitting, fitting)
+    invariant every filling: Filling {
+      if fits(filling, terms, board, so_far, used) {
+        _rest.will_give(filling.digit(term.unknown))
+          or (can_hold and is_marked(filling, terms, fitting))
+      }
+    }
+
     now_used = if is_letter { used.union(DigitSet.just(digit)) } else { used }
+    prove every filling: Filling {
+      if fits(filling, terms, board, so_far, used) and filling.digit(term.unknown) == digit {
+        fits(filling, terms[..at], board, so_far + term.factor * digit, now_used)
+      }
+    }
+
     if mark_fits(terms[..at], board, so_far + term.factor * digit, now_used, edit fitting) {
       fitting[at].digits = fitting[at].digits.union(DigitSet.just(digit))
       can_hold = true
