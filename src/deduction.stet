@@ -1,14 +1,26 @@
 // Reasoning that needs no trial: rules that cross digits off, used until none has more to say.
-import ./boards { Board, Fact }
+import ./boards { Board, Fact, Filling }
 import ./digit_sets { DigitSet }
 import ./equations { Equation }
 import ./sums { Digit, Letter }
+
+part proofs/deduction
 
 pub type Rule =
   | equation(Equation)
   | taken(Letter)         // this letter is known, so no other has its digit
   | pair(Letter, Letter)  // these have two digits between them, so no other has either
   | needed(Digit)         // there are ten letters, so one of them has this digit
+
+// The rules about digits hold for any filling, as long as they name different letters of it.
+pub spec fn Rule.holds_for(self, filling: Filling) -> Bool {
+  match self {
+    :equation(equation) => equation.holds_for(filling)
+    :taken(letter) => letter < filling.letter_count
+    :pair(first, second) => first < second < filling.letter_count
+    :needed(_) => true
+  }
+}
 
 pub type Step =
   | deduced(Rule, List<Fact>)
@@ -27,6 +39,11 @@ pub fn Step.mark(self, edit board: Board) {
 
 // Returns what the rule adds to the board, or none if the board breaks it.
 pub fn Rule.findings(self, board: Board) -> List<Fact>? {
+  // On any board, it crosses off only digits that no way of keeping the rule has.
+  claim every filling: Filling {
+    if board.allows(filling) and @holds_for(filling) { filling.survives(result) }
+  }
+
   match self {
     :equation(equation) => equation.findings(board)
     :taken(letter) => reserve_for([letter], board)
@@ -37,9 +54,19 @@ pub fn Rule.findings(self, board: Board) -> List<Fact>? {
 
 // If some letters have only as many digits as there are of them, the other letters lose those.
 fn reserve_for(group: [Letter], board: Board) -> List<Fact>? {
+  claim every filling: Filling {
+    if board.allows(filling) and is_group(group, board) { filling.survives(result) }
+  }
+
   var reserved = digit_sets.empty, facts = List<Fact>()
-  for letter in group { reserved = reserved.union(board.digits(:letter(letter))) }
+  for at, letter in group {
+    invariant covers(reserved, group[..at], board)
+
+    reserved = reserved.union(board.digits(:letter(letter)))
+  }
+
   if reserved.count() > group.size { return facts }
+  proof none_to_spare(reserved, group, board)
   for letter in 0..board.letter_count {
     before = board.digits(:letter(letter))
     digits = before.without(reserved)
@@ -53,9 +80,19 @@ fn reserve_for(group: [Letter], board: Board) -> List<Fact>? {
 
 fn find_owner(digit: Digit, board: Board) -> List<Fact>? {
   require board.letter_count == 10
+  claim every filling: Filling {
+    if board.allows(filling) { filling.survives(result) }
+  }
 
+  proof every_digit_is_used(digit, board)
   var owner: Letter? = none
   for letter in 0..10 {
+    invariant every filling: Filling {
+      every earlier in 0..letter {
+        if board.allows(filling) and filling.digit(:letter(earlier)) == digit { owner == earlier }
+      }
+    }
+
     if not board.digits(:letter(letter)).has(digit) { continue }
     if owner is not none { return [] }
     owner = letter
@@ -70,8 +107,16 @@ pub data Working { board: Board, steps: List<Step> = [] }
 
 pub fn Working.is_dead_end(self) -> Bool { @steps.last() is some(:dead_end(_)) }
 
+pub spec fn Working.allows(self, filling: Filling) -> Bool {
+  @board.allows(filling) and @steps.last() is not some(:dead_end(_))
+}
+
 // Writes down what a rule found, if anything.
 pub fn Working.record(edit self, rule: Rule, take findings: List<Fact>?) {
+  claim every filling: Filling {
+    if (old self).allows(filling) and filling.survives(old findings) { @allows(filling) }
+  }
+
   match take findings {
     none => @steps.push(:dead_end(rule))
     some(facts) => {
@@ -83,6 +128,10 @@ pub fn Working.record(edit self, rule: Rule, take findings: List<Fact>?) {
 
 // Crosses the digit of each known letter off the others, which may make more of them known.
 pub fn Working.cross_off(edit self) {
+  claim every filling: Filling {
+    if (old self).allows(filling) { @allows(filling) }
+  }
+
   while not @is_dead_end() and uncrossed_letter(@board) is some(letter) {
     rule = Rule.taken(letter)
     @record(rule, rule.findings(@board))
@@ -90,6 +139,8 @@ pub fn Working.cross_off(edit self) {
 }
 
 fn uncrossed_letter(board: Board) -> Letter? {
+  claim if result is some(letter) { letter < board.letter_count }
+
   var once = digit_sets.empty, twice = digit_sets.empty
   for letter in 0..board.letter_count {
     digits = board.digits(:letter(letter))
@@ -107,6 +158,12 @@ fn uncrossed_letter(board: Board) -> Letter? {
 // Uses the rules until they're exhausted or reach a dead end. As a person would, it always turns to
 // the simplest equation that has changed since it was last looked at.
 pub fn Working.deduce(edit self, all: [Equation]) {
+  // It crosses off no digit of any filling that meets the equations, and finds no dead end if
+  // there's one.
+  claim every filling: Filling {
+    if (old self).allows(filling) and equations.all_hold(all, filling) { @allows(filling) }
+  }
+
   var effort_when_seen = List<Int?>.filled(all.size, none)
   loop {
     @cross_off()
@@ -135,6 +192,12 @@ fn simplest_changed(all: [Equation], effort_when_seen: [Int?], board: Board) -> 
 }
 
 fn useful_digit_rule(board: Board) -> Rule? {
+  claim if result is some(rule) {
+    every filling: Filling {
+      if filling.letter_count == board.letter_count { rule.holds_for(filling) }
+    }
+  }
+
   for first in 0..board.letter_count {
     if board.digits(:letter(first)).count() != 2 { continue }
     for second in first + 1..board.letter_count {

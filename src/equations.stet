@@ -24,6 +24,10 @@ pub spec fn Equation.holds_for(self, filling: Filling) -> Bool {
   are_well_formed(@terms, filling.letter_count) and total_of(@terms, filling) == 0
 }
 
+pub spec fn all_hold(all: [Equation], filling: Filling) -> Bool {
+  every equation in all { equation.holds_for(filling) }
+}
+
 pub spec fn are_well_formed(terms: [Term], letter_count: Int) -> Bool {
   terms.all_distinct(term => term.unknown) and every term in terms {
     if term.unknown is :letter(letter) { letter < letter_count }
