@@ -1,5 +1,6 @@
 // A solver's pencil marks: what each letter and each carry might still be.
 import ./digit_sets { DigitSet }
+import ./solutions { carry_into }
 import ./sums { Digit, Letter, Sum }
 
 // A carry is named by the place of the column that it goes into.
@@ -13,6 +14,10 @@ pub type Board { pub readonly letter_count: Size, marks: List<DigitSet> }
 // What's known before any reasoning: no word begins with zero, and a carry is less than the number
 // of words that are added.
 pub fn Board.new(sum: Sum) -> Board {
+  claim every filling: Filling {
+    if filling.keeps_opening_rules(sum) { result.allows(filling) }
+  }
+
   var marks = List.filled(sum.letters.size, DigitSet.below(10))
   for letter in 0..sum.letters.size {
     if sum.begins_a_word(letter) { marks[letter] = marks[letter].without(DigitSet.just(0)) }
@@ -41,6 +46,10 @@ pub fn Board.digits(self, unknown: Unknown) -> DigitSet {
   }
 
   @marks[@position(unknown)]
+}
+
+pub spec fn Board.is_open(self, unknown: Unknown) -> Bool {
+  @marks.get(@position(unknown)) is some(digits) and digits.count() > 1
 }
 
 pub fn Board.fact(self, unknown: Unknown) -> Fact { Fact { unknown, digits: @digits(unknown) } }
@@ -84,4 +93,30 @@ pub spec fn Board.allows(self, filling: Filling) -> Bool {
     and filling.digits.size == @marks.size
     and (every at, marks in @marks { marks.has(filling.digits[at]) })
     and sums.all_differ(filling.digits[..@letter_count])
+}
+
+// Different letters are different digits, no word begins with zero, and each carry is less than the
+// number of words that are added. The columns needn't add up.
+pub spec fn Filling.keeps_opening_rules(self, sum: Sum) -> Bool {
+  @letter_count == sum.letters.size
+    and @digits.size == @letter_count + sum.total.size - 1
+    and sums.all_differ(@digits[..@letter_count])
+    and @digits.get(sum.total[0]) != 0
+    and (every word in sum.addends { @digits.get(word[0]) != 0 })
+    and every at in @letter_count..@digits.size { @digits[at] < sum.addends.size }
+}
+
+// A solution's digits, with the carries that they give.
+pub spec fn Filling.of(sum: Sum, digits: [Digit]) -> Filling {
+  carries = range_list(1, sum.total.size).map(place => carry_into(sum, digits, place))
+  Filling { letter_count: sum.letters.size, digits: digits + carries }
+}
+
+pub proof fn solution_as_filling(sum: Sum, digits: [Digit]) {
+  require sum.is_solved_by(digits)
+  claim Filling.of(sum, digits).keeps_opening_rules(sum)
+
+  prove every place in 1..sum.total.size { carry_into(sum, digits, place) < sum.addends.size } by {
+    solutions.carry_is_owed(sum, digits, place)
+  }
 }

@@ -3,6 +3,10 @@ import ./boards { Board, Fact, Filling, Unknown }
 import ./digit_sets { DigitSet }
 import ./sums { Digit, Sum, letter_at }
 
+part proofs/equations
+
+import ./solutions
+
 // Working through more unknown letters than this at once would be trial and error in disguise.
 const max_open_letters = 3
 
@@ -24,12 +28,43 @@ pub spec fn Equation.holds_for(self, filling: Filling) -> Bool {
   are_well_formed(@terms, filling.letter_count) and total_of(@terms, filling) == 0
 }
 
+// The equation says just what the columns that it names say.
+pub spec fn Equation.is_from(self, sum: Sum) -> Bool {
+  are_well_formed(@terms, sum.letters.size)
+    and every filling: Filling { total_of(@terms, filling) == @source.excess(sum, filling) }
+}
+
+pub spec fn Source.excess(self, sum: Sum, filling: Filling) -> Int {
+  match self {
+    :column(place) => column_excess(sum, place, filling)
+    :added(high, low) => column_excess(sum, high, filling) + column_excess(sum, low, filling)
+    :subtracted(high, low) => column_excess(sum, high, filling) - column_excess(sum, low, filling)
+  }
+}
+
+// What goes into a column, less what comes out of it.
+pub spec fn column_excess(sum: Sum, place: Size, filling: Filling) -> Int {
+  opaque
+  below = letter_at(sum.total, place) else return 0
+  above = sum.addends.filter_map(word => letter_at(word, place))
+  carry_in = if place > 0 { filling.digit(:carry(place)) } else { 0 }
+  carry_out = if place + 1 < sum.total.size { filling.digit(:carry(place + 1)) } else { 0 }
+  above.sum(letter => filling.digit(:letter(letter)))
+    + carry_in
+    - filling.digit(:letter(below))
+    - 10 * carry_out
+}
+
 pub spec fn all_hold(all: [Equation], filling: Filling) -> Bool {
   every equation in all { equation.holds_for(filling) }
 }
 
 pub spec fn are_well_formed(terms: [Term], letter_count: Int) -> Bool {
-  terms.all_distinct(term => term.unknown) and every term in terms {
+  terms.all_distinct(term => term.unknown) and has_letters_below(terms, letter_count)
+}
+
+pub spec fn has_letters_below(terms: [Term], letter_count: Int) -> Bool {
+  every term in terms {
     if term.unknown is :letter(letter) { letter < letter_count }
   }
 }
@@ -41,6 +76,8 @@ pub spec fn total_of(terms: [Term], filling: Filling) -> Int {
 // Every column, and every sum or difference of two nearby columns in which at least two letters
 // cancel.
 pub fn all_of(sum: Sum) -> List<Equation> {
+  claim every equation in result { equation.is_from(sum) }
+
   columns = List.filled_by(sum.total.size, place => column(sum, place))
   var all = columns.reversed()
   for high, left in columns {
@@ -54,7 +91,7 @@ pub fn all_of(sum: Sum) -> List<Equation> {
 
         if canceled < 2 { continue }
         var combined = Equation { source, terms: left.terms }
-        for term in right.terms { combined.add(term.unknown, sign * term.factor) }
+        combined.add_all(right.terms, sign)
         all.push(combined)
       }
     }
@@ -64,13 +101,20 @@ pub fn all_of(sum: Sum) -> List<Equation> {
 }
 
 fn column(sum: Sum, place: Size) -> Equation {
+  claim result.is_from(sum)
+
   var equation = Equation { source: :column(place) }
-  for term in column_terms(sum, place) { equation.add(term.unknown, term.factor) }
+  equation.add_all(column_terms(sum, place), 1)
   equation
 }
 
 // A column as it stands in the sum, where a letter may appear more than once.
 pub fn column_terms(sum: Sum, place: Size) -> List<Term> {
+  claim has_letters_below(result, sum.letters.size)
+  claim every filling: Filling {
+    total_of(result, filling) == column_excess(sum, place, filling)
+  }
+
   letters = sum.addends.filter_map(word => letter_at(word, place))
   var terms = letters.map(letter => Term { unknown: :letter(letter), factor: 1 })
   if place > 0 { terms.push(Term { unknown: :carry(place), factor: 1 }) }
@@ -79,7 +123,32 @@ pub fn column_terms(sum: Sum, place: Size) -> List<Term> {
   terms
 }
 
+fn Equation.add_all(edit self, terms: [Term], sign: Int) {
+  claim every filling: Filling {
+    total_of(@terms, filling) == total_of(old @terms, filling) + sign * total_of(terms, filling)
+  }
+
+  claim every letter_count: Size {
+    if are_well_formed(old @terms, letter_count) and has_letters_below(terms, letter_count) {
+      are_well_formed(@terms, letter_count)
+    }
+  }
+
+  for term in terms { @add(term.unknown, sign * term.factor) }
+}
+
 fn Equation.add(edit self, unknown: Unknown, factor: Int) {
+  claim every filling: Filling {
+    total_of(@terms, filling) == total_of(old @terms, filling) + factor * filling.digit(unknown)
+  }
+
+  claim every letter_count: Size {
+    if are_well_formed(old @terms, letter_count)
+        and has_letters_below([Term { unknown, factor }], letter_count) {
+      are_well_formed(@terms, letter_count)
+    }
+  }
+
   if @terms.find_where(term => term.unknown == unknown) is some(at) {
     @terms[at].factor += factor
     @terms.retain(term => term.factor != 0)
@@ -108,33 +177,16 @@ pub fn Equation.findings(self, board: Board) -> List<Fact>? {
     if board.allows(filling) and @holds_for(filling) { filling.survives(result) }
   }
 
+  // Nothing is deduced from more than three unknown letters at once.
+  claim if @terms.count(term => term.unknown is :letter(_) and board.is_open(term.unknown)) > 3 {
+    result == []
+  }
+
   if @effort(board) is none { return [] }
   var fitting = @terms.map(term => Fact { unknown: term.unknown, digits: digit_sets.empty })
   if not mark_fits(@terms, board, 0, digit_sets.empty, edit fitting) { return none }
   fitting.retain(fact => fact.digits != board.digits(fact.unknown))
   fitting
-}
-
-spec fn fits(filling: Filling, terms: [Term], board: Board, so_far: Int, used: DigitSet) -> Bool {
-  board.allows(filling)
-    and are_well_formed(terms, filling.letter_count)
-    and so_far + total_of(terms, filling) == 0
-    and every term in terms {
-      if term.unknown is :letter(_) { not used.has(filling.digit(term.unknown)) }
-    }
-}
-
-spec fn is_marked(filling: Filling, terms: [Term], fitting: [Fact]) -> Bool {
-  terms.size <= fitting.size
-    and every at, term in terms { fitting[at].digits.has(filling.digit(term.unknown)) }
-}
-
-spec fn keeps_marks(before: [Fact], now: [Fact]) -> Bool {
-  now.size == before.size and every at, fact in before {
-    now[at].unknown == fact.unknown and every digit: Digit {
-      if fact.digits.has(digit) { now[at].digits.has(digit) }
-    }
-  }
 }
 
 // Marks each digit with which these terms bring `so_far` to 0, and returns whether they can.

@@ -39,6 +39,12 @@ pub spec fn allows(found: Solutions, digits: [Digit]) -> Bool {
   }
 }
 
+// What's carried into a column of the solved sum.
+pub spec fn carry_into(sum: Sum, digits: [Digit], place: Int) -> Digit {
+  opaque
+  max(0, min(owed(sum, digits, place), 9))
+}
+
 // `chosen` has the digits of the first few letters. The rightmost `width` columns are still to be
 // checked, and have to carry `carry` out.
 fn search(sum: Sum, edit chosen: List<Digit>, width: Size, carry: Digit) -> Solutions {

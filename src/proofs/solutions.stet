@@ -121,3 +121,34 @@ proof fn column_rules_out(
     carry_is_small(sum, digits, place)
   }
 }
+
+pub proof fn carry_is_owed(sum: Sum, digits: [Digit], place: Int) {
+  require place >= 0, sum.is_solved_by(digits)
+  claim carry_into(sum, digits, place) == owed(sum, digits, place) < sum.addends.size
+
+  carry_is_small(sum, digits, place)
+}
+
+proof fn letters_in_column(words: [sums.Spelling], digits: [Digit], place: Size) {
+  claim column_sum(words, digits, place)
+    == words.filter_map(word => letter_at(word, place)).sum(letter => digits.get(letter) else 0)
+
+  if words.size > 0 { letters_in_column(words[..words.size - 1], digits, place) }
+}
+
+pub proof fn column_adds_up(sum: Sum, digits: [Digit], place: Size) {
+  require place < sum.total.size, sum.is_solved_by(digits)
+  claim carry_into(sum, digits, 0) == 0 and carry_into(sum, digits, sum.total.size) == 0
+  claim sum.addends
+        .filter_map(word => letter_at(word, place))
+        .sum(letter => digits.get(letter) else 0)
+      + carry_into(sum, digits, place)
+    == digits[sum.total[sum.total.size - 1 - place]] + 10 * carry_into(sum, digits, place + 1)
+
+  carry_is_owed(sum, digits, 0)
+  carry_is_owed(sum, digits, place)
+  carry_is_owed(sum, digits, place + 1)
+  carry_is_owed(sum, digits, sum.total.size)
+  owed_step(sum, digits, place)
+  letters_in_column(sum.addends, digits, place)
+}
