@@ -2,7 +2,7 @@
 import ./boards { Board, Fact, Filling }
 import ./digit_sets { DigitSet }
 import ./equations { Equation }
-import ./sums { Digit, Letter }
+import ./sums { Digit, Letter, Sum }
 
 part proofs/deduction
 
@@ -22,13 +22,35 @@ pub spec fn Rule.holds_for(self, filling: Filling) -> Bool {
   }
 }
 
+pub spec fn Rule.is_from(self, sum: Sum) -> Bool {
+  match self {
+    :equation(equation) => equation.is_from(sum)
+    :taken(letter) => letter < sum.letters.size
+    :pair(first, second) => first < second < sum.letters.size
+    :needed(_) => true
+  }
+}
+
 pub type Step =
   | deduced(Rule, List<Fact>)
   | dead_end(Rule)
   | ruled_out(Fact, List<Step>)  // a trial: a guess, and the steps from it to a dead end
 
+pub spec fn Step.uses_rules_of(self, sum: Sum) -> Bool {
+  match self {
+    :deduced(rule, _) | :dead_end(rule) => rule.is_from(sum)
+    :ruled_out(_, inner) => every step in inner { step.uses_rules_of(sum) }
+  }
+}
+
+pub spec fn use_rules_of(steps: [Step], sum: Sum) -> Bool {
+  every step in steps { step.uses_rules_of(sum) }
+}
+
 // Brings a board from just before the step to just after it.
 pub fn Step.mark(self, edit board: Board) {
+  claim board.letter_count == old board.letter_count
+
   match self {
     :deduced(_, facts) => for fact in facts { board.write(fact) }
     :dead_end(_) => {}
@@ -111,8 +133,16 @@ pub spec fn Working.allows(self, filling: Filling) -> Bool {
   @board.allows(filling) and @steps.last() is not some(:dead_end(_))
 }
 
+pub spec fn Working.is_about(self, sum: Sum) -> Bool {
+  @board.letter_count == sum.letters.size and use_rules_of(@steps, sum)
+}
+
 // Writes down what a rule found, if anything.
 pub fn Working.record(edit self, rule: Rule, take findings: List<Fact>?) {
+  claim every sum: Sum {
+    if (old self).is_about(sum) and rule.is_from(sum) { @is_about(sum) }
+  }
+
   claim every filling: Filling {
     if (old self).allows(filling) and filling.survives(old findings) { @allows(filling) }
   }
@@ -128,6 +158,10 @@ pub fn Working.record(edit self, rule: Rule, take findings: List<Fact>?) {
 
 // Crosses the digit of each known letter off the others, which may make more of them known.
 pub fn Working.cross_off(edit self) {
+  claim every sum: Sum {
+    if (old self).is_about(sum) { @is_about(sum) }
+  }
+
   claim every filling: Filling {
     if (old self).allows(filling) { @allows(filling) }
   }
@@ -164,6 +198,10 @@ pub fn Working.deduce(edit self, all: [Equation]) {
     if (old self).allows(filling) and equations.all_hold(all, filling) { @allows(filling) }
   }
 
+  claim every sum: Sum {
+    if (old self).is_about(sum) and equations.all_from(all, sum) { @is_about(sum) }
+  }
+
   var effort_when_seen = List<Int?>.filled(all.size, none)
   loop {
     @cross_off()
@@ -192,10 +230,9 @@ fn simplest_changed(all: [Equation], effort_when_seen: [Int?], board: Board) -> 
 }
 
 fn useful_digit_rule(board: Board) -> Rule? {
-  claim if result is some(rule) {
-    every filling: Filling {
-      if filling.letter_count == board.letter_count { rule.holds_for(filling) }
-    }
+  claim match result {
+    some(:pair(first, second)) => first < second < board.letter_count
+    else => result is none | some(:needed(_))
   }
 
   for first in 0..board.letter_count {

@@ -34,6 +34,10 @@ pub spec fn Equation.is_from(self, sum: Sum) -> Bool {
     and every filling: Filling { total_of(@terms, filling) == @source.excess(sum, filling) }
 }
 
+pub spec fn all_from(all: [Equation], sum: Sum) -> Bool {
+  every equation in all { equation.is_from(sum) }
+}
+
 pub spec fn Source.excess(self, sum: Sum, filling: Filling) -> Int {
   match self {
     :column(place) => column_excess(sum, place, filling)
@@ -76,7 +80,7 @@ pub spec fn total_of(terms: [Term], filling: Filling) -> Int {
 // Every column, and every sum or difference of two nearby columns in which at least two letters
 // cancel.
 pub fn all_of(sum: Sum) -> List<Equation> {
-  claim every equation in result { equation.is_from(sum) }
+  claim all_from(result, sum)
 
   columns = List.filled_by(sum.total.size, place => column(sum, place))
   var all = columns.reversed()

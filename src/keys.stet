@@ -1,8 +1,9 @@
 // A puzzle's worked key: the solver's steps, without those that turned out not to matter.
 import ./boards { Board, Fact }
-import ./deduction { Step, Working }
+import ./deduction { Step, Working, use_rules_of }
 import ./puzzles { Puzzle }
 import ./ranking { Grade }
+import ./sums { Sum }
 import ./trials { supposing }
 
 pub type Key {
@@ -12,6 +13,9 @@ pub type Key {
 }
   // A puzzle is graded easy exactly when its key has no trial.
   claim (@grade == :easy) == every step in @steps { step is not :ruled_out(_, _) }
+
+  // Each rule that it uses is a column of the sum, two of them together, or a rule about digits.
+  claim use_rules_of(@steps, @puzzle.sum)
 
 pub fn Key.new(puzzle: Puzzle) -> Key {
   start = Board(puzzle.sum)
@@ -26,6 +30,10 @@ type Goal = answer | dead_end
 // Drops each deduction, latest first, that the goal can be reached without. Trials all stay, so
 // that the key shows as many as the puzzle was ranked by.
 fn trim(start: Board, take steps: List<Step>, goal: Goal) -> List<Step> {
+  claim every sum: Sum {
+    if use_rules_of(old steps, sum) { use_rules_of(result, sum) }
+  }
+
   var board = copy start
   for edit step in steps {
     if edit step is :ruled_out(guess, inner) {
@@ -68,6 +76,12 @@ fn reaches(start: Board, steps: [Step], goal: Goal) -> Bool {
 // Uses the steps' rules again, in order, but works out afresh what each one shows. So the result is
 // sound whatever has been dropped.
 fn replay(take start: Board, steps: [Step]) -> Working {
+  claim every sum: Sum {
+    if old start.letter_count == sum.letters.size and use_rules_of(steps, sum) {
+      result.is_about(sum)
+    }
+  }
+
   var working = Working { board: start }
   working.cross_off()
   for step in steps {
@@ -91,6 +105,10 @@ fn replay(take start: Board, steps: [Step]) -> Working {
 }
 
 fn replay_trial(edit working: Working, guess: Fact, steps: [Step]) {
+  claim every sum: Sum {
+    if (old working).is_about(sum) and use_rules_of(steps, sum) { working.is_about(sum) }
+  }
+
   trial = replay(supposing(working.board, guess), steps)
   if not trial.is_dead_end() { return }
   step = Step.ruled_out(guess, trial.steps)

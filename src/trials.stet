@@ -2,15 +2,18 @@
 // Every wrong case is followed to its dead end, so the count of trials owes nothing to a lucky
 // guess.
 import ./boards { Board, Fact, Unknown }
-import ./deduction { Step, Working }
+import ./deduction { Step, Working, use_rules_of }
 import ./digit_sets { DigitSet }
 import ./equations { Equation }
 import ./puzzles { Puzzle }
+import ./sums { Sum }
 
 // In judging which cases to try, about this many digits left in doubt cost as much as a trial.
 const doubt_per_trial = 8
 
 pub fn solve(puzzle: Puzzle) -> List<Step> {
+  claim use_rules_of(result, puzzle.sum)
+
   working = solve_from(Board(puzzle.sum), equations.all_of(puzzle.sum))
   if not ends_at_answer(working, puzzle) { panic("the reasoning should reach the answer") }
   working.steps
@@ -38,13 +41,27 @@ pub fn count(steps: [Step]) -> Int {
 }
 
 fn solve_from(take board: Board, all: [Equation]) -> Working {
+  claim every sum: Sum {
+    if old board.letter_count == sum.letters.size and equations.all_from(all, sum) {
+      result.is_about(sum)
+    }
+  }
+
   var working = Working { board }
   working.deduce(all)
   if working.is_dead_end() { return working }
   unknown = most_telling(working.board, all) else return working
 
-  var cases = guesses(working.board, unknown)
-    .map(guess => { (guess, solve_from(supposing(working.board, guess), all)) })
+  var cases = List<(Fact, Working)>()
+  for guess in guesses(working.board, unknown) {
+    invariant every sum: Sum {
+      if working.is_about(sum) and equations.all_from(all, sum) {
+        every case in cases { case.1.is_about(sum) }
+      }
+    }
+
+    cases.push((guess, solve_from(supposing(working.board, guess), all)))
+  }
 
   // One case needs no trial, as it's all that's left. That's the right one, or else the longest.
   last = cases.find_max_by(((_, case)) => (not case.is_dead_end(), case.steps.size))
