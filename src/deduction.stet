@@ -2,6 +2,7 @@
 import ./boards { Board, Fact, Filling }
 import ./digit_sets { DigitSet }
 import ./equations { Equation }
+import ./premises { Premises, is_true_of }
 import ./sums { Digit, Letter, Sum }
 
 part proofs/deduction
@@ -50,6 +51,9 @@ pub spec fn use_rules_of(steps: [Step], sum: Sum) -> Bool {
 // Brings a board from just before the step to just after it.
 pub fn Step.mark(self, edit board: Board) {
   claim board.letter_count == old board.letter_count
+  claim every filling: Filling {
+    if (old board).allows(filling) and is_true_of(self, filling) { board.allows(filling) }
+  }
 
   match self {
     :deduced(_, facts) => for fact in facts { board.write(fact) }
@@ -137,8 +141,39 @@ pub spec fn Working.is_about(self, sum: Sum) -> Bool {
   @board.letter_count == sum.letters.size and use_rules_of(@steps, sum)
 }
 
+// Each step follows, and the board knows no more than they've shown.
+pub spec fn Working.follows_from(self, start: Premises) -> Bool {
+  start.justify_in_turn(@steps) and start.after(@steps).account_for(@board)
+}
+
+pub fn Working.add(edit self, take step: Step) {
+  claim @steps == old @steps + [old step] and @board.letter_count == old @board.letter_count
+  claim every filling: Filling {
+    if (old @board).allows(filling) and is_true_of(old step, filling) { @board.allows(filling) }
+  }
+
+  claim every start: Premises {
+    if (old self).follows_from(start) and start.after(old @steps).justify(old step) {
+      @follows_from(start)
+    }
+  } by {
+    premises.one_more_step(start, old @steps, old step)
+  }
+
+  step.mark(edit @board)
+  @steps.push(step)
+}
+
 // Writes down what a rule found, if anything.
 pub fn Working.record(edit self, rule: Rule, take findings: List<Fact>?) {
+  proved require every filling: Filling {
+    if @board.allows(filling) and rule.holds_for(filling) { filling.survives(findings) }
+  }
+
+  claim every start: Premises {
+    if (old self).follows_from(start) { @follows_from(start) }
+  }
+
   claim every sum: Sum {
     if (old self).is_about(sum) and rule.is_from(sum) { @is_about(sum) }
   }
@@ -148,16 +183,17 @@ pub fn Working.record(edit self, rule: Rule, take findings: List<Fact>?) {
   }
 
   match take findings {
-    none => @steps.push(:dead_end(rule))
-    some(facts) => {
-      for fact in facts { @board.write(fact) }
-      if not facts.is_empty() { @steps.push(:deduced(rule, facts)) }
-    }
+    none => @add(:dead_end(rule))
+    some(facts) => if not facts.is_empty() { @add(:deduced(rule, facts)) }
   }
 }
 
 // Crosses the digit of each known letter off the others, which may make more of them known.
 pub fn Working.cross_off(edit self) {
+  claim every start: Premises {
+    if (old self).follows_from(start) { @follows_from(start) }
+  }
+
   claim every sum: Sum {
     if (old self).is_about(sum) { @is_about(sum) }
   }

@@ -1,6 +1,7 @@
 // A puzzle's worked key: the solver's steps, without those that turned out not to matter.
-import ./boards { Board, Fact }
+import ./boards { Board, Fact, Filling }
 import ./deduction { Step, Working, use_rules_of }
+import ./premises { Premises, is_true_of }
 import ./puzzles { Puzzle }
 import ./ranking { Grade }
 import ./sums { Sum }
@@ -17,11 +18,31 @@ pub type Key {
   // Each rule that it uses is a column of the sum, two of them together, or a rule about digits.
   claim use_rules_of(@steps, @puzzle.sum)
 
+  // Each step follows by that rule from the steps before it, inside trials too.
+  claim Premises.at_start(@puzzle.sum).justify_in_turn(@steps)
+
+  // Outside a trial, it never crosses off a digit or a carry of the answer.
+  claim every step in @steps { is_true_of(step, Filling.of(@puzzle.sum, @puzzle.answer)) }
+
+  // The steps leave only the answer. This one rests on the check in `Key.new`.
+  claim every filling: Filling {
+    if Premises.at_start(@puzzle.sum).after(@steps).allow(filling) {
+      every letter, digit in @puzzle.answer { filling.digit(:letter(letter)) == digit }
+    }
+  }
+
 pub fn Key.new(puzzle: Puzzle) -> Key {
   start = Board(puzzle.sum)
   working = replay(start, trim(start, trials.solve(puzzle), :answer))
   if not trials.ends_at_answer(working, puzzle) { panic("the key should reach the answer") }
   grade = ranking.grade_of(trials.count(working.steps))
+  prove working.follows_from(Premises.at_start(puzzle.sum))
+  proof boards.solution_as_filling(puzzle.sum, puzzle.answer)
+  proof premises.justified_steps_are_true(
+    Premises.at_start(puzzle.sum),
+    working.steps,
+    puzzle.answer,
+  )
   Key { puzzle, steps: working.steps, grade }
 }
 
@@ -82,6 +103,10 @@ fn replay(take start: Board, steps: [Step]) -> Working {
     }
   }
 
+  claim every given: Premises {
+    if given.account_for(old start) { result.follows_from(given) }
+  }
+
   var working = Working { board: start }
   working.cross_off()
   for step in steps {
@@ -109,9 +134,16 @@ fn replay_trial(edit working: Working, guess: Fact, steps: [Step]) {
     if (old working).is_about(sum) and use_rules_of(steps, sum) { working.is_about(sum) }
   }
 
+  claim every given: Premises {
+    if (old working).follows_from(given) { working.follows_from(given) }
+  }
+
   trial = replay(supposing(working.board, guess), steps)
-  if not trial.is_dead_end() { return }
-  step = Step.ruled_out(guess, trial.steps)
-  step.mark(edit working.board)
-  working.steps.push(step)
+  prove every given: Premises {
+    if working.follows_from(given) {
+      trial.follows_from(given.after(working.steps).supposing(guess))
+    }
+  }
+
+  if trial.is_dead_end() { working.add(:ruled_out(guess, trial.steps)) }
 }

@@ -1,7 +1,7 @@
 // Solves a puzzle as a person would: by deduction, and by trying cases only where that stalls.
 // Every wrong case is followed to its dead end, so the count of trials owes nothing to a lucky
 // guess.
-import ./boards { Board, Fact, Unknown }
+import ./boards { Board, Fact, Filling, Unknown }
 import ./deduction { Step, Working, use_rules_of }
 import ./digit_sets { DigitSet }
 import ./equations { Equation }
@@ -20,6 +20,12 @@ pub fn solve(puzzle: Puzzle) -> List<Step> {
 }
 
 pub fn ends_at_answer(working: Working, puzzle: Puzzle) -> Bool {
+  claim every filling: Filling {
+    if result and working.board.allows(filling) {
+      every letter, digit in puzzle.answer { filling.digit(:letter(letter)) == digit }
+    }
+  }
+
   for letter, digit in puzzle.answer {
     if working.board.digits(:letter(letter)).only() != digit { return false }
   }
