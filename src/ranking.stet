@@ -1,6 +1,7 @@
 // Grades puzzles by how much trial they need, and chooses some for the page.
 import parallel
-import ./puzzles { Puzzle }
+import ./puzzles { Puzzle, WordSum }
+import ./sums { all_differ }
 import ./trials
 
 pub type Grade = easy | medium | hard
@@ -28,21 +29,39 @@ fn Graded.rank(self) -> (Int, Bool, Int) {
 }
 
 pub fn grade_all(all: [Puzzle]) -> List<Graded> {
+  claim result.map(graded => graded.puzzle) == all
+
   parallel.map(all, puzzle => {
     steps = trials.solve(puzzle)
     Graded { puzzle, trial_count: trials.count(steps), step_count: steps.size }
   })
 }
 
+pub spec fn copies_in(all: [Graded], sum: WordSum) -> Int {
+  all.count(graded => graded.puzzle.poses(sum))
+}
+
 // The wanted grades take turns to supply a puzzle. The result has the least trial first.
 pub fn choose(all: [Graded], wanted: [Grade], count: PuzzleCount) -> List<Graded> {
-  claim result.size <= count
+  proved require all_differ(wanted)
+
+  // The page is as full as the wanted grades allow, has no other grade, and repeats no sum.
+  claim result.size == min(count, all.count(each => wanted.has(each.grade())))
+  claim every graded in result { all.has(graded) and wanted.has(graded.grade()) }
+  claim every sum: WordSum { copies_in(result, sum) <= copies_in(all, sum) }
   claim every i in 1..result.size { result[i - 1].trial_count <= result[i].trial_count }
 
   var offers = List<(Int, Graded)>()
-  for grade in wanted {
-    best_first = all.filter(each => each.grade() == grade).sorted_by(each => each.rank())
-    for turn, graded in fresh_first(best_first).first_items(count) { offers.push((turn, graded)) }
+  for at, grade in wanted {
+    invariant min(count, offers.size)
+      == min(count, all.count(each => wanted[..at].has(each.grade())))
+    invariant every offer in offers { all.has(offer.1) and wanted.has(offer.1.grade()) }
+    invariant every sum: WordSum {
+      offers.count(offer => offer.1.puzzle.poses(sum))
+        <= all.count(each => wanted[..at].has(each.grade()) and each.puzzle.poses(sum))
+    }
+
+    offers.append(offers_of(all, grade, count))
   }
 
   offers.sort_by(((turn, _)) => turn)
@@ -50,9 +69,38 @@ pub fn choose(all: [Graded], wanted: [Grade], count: PuzzleCount) -> List<Graded
   chosen.sorted_by(each => each.rank())
 }
 
+// One grade's best puzzles, each with the turn in which it's offered.
+fn offers_of(all: [Graded], grade: Grade, count: PuzzleCount) -> List<(Int, Graded)> {
+  claim result.size == min(count, all.count(each => each.grade() == grade))
+  claim every offer in result { all.has(offer.1) and offer.1.grade() == grade }
+  claim every sum: WordSum {
+    result.count(offer => offer.1.puzzle.poses(sum))
+      <= all.count(each => each.grade() == grade and each.puzzle.poses(sum))
+  }
+
+  best_first = all.filter(each => each.grade() == grade).sorted_by(each => each.rank())
+  in_turn = fresh_first(best_first)
+  prove every sum: WordSum {
+    copies_in(in_turn, sum) == all.count(each => each.grade() == grade and each.puzzle.poses(sum))
+  }
+
+  var offers = List<(Int, Graded)>()
+  for turn, graded in in_turn.first_items(count) {
+    invariant every sum: WordSum {
+      offers.count(offer => offer.1.puzzle.poses(sum)) == copies_in(in_turn[..turn], sum)
+    }
+
+    offers.push((turn, graded))
+  }
+
+  offers
+}
+
 // Moves each sum that repeats a word of an earlier one to the back, so that a page isn't filled
 // with variations on a single sum.
 fn fresh_first(take all: List<Graded>) -> List<Graded> {
+  claim is_permutation(result, old all)
+
   var fresh = List<Graded>(), repeats = List<Graded>(), seen = Set<Text>()
   for graded in take all {
     words = graded.puzzle.sum.words()

@@ -34,3 +34,26 @@ test "a sum of different words comes before a doubled word, unless it needs more
   expect choose([doubled, varied], Grade.all, 1) == [varied]
   expect choose([doubled, Graded { ..varied, trial_count: 2 }], Grade.all, 1) == [doubled]
 }
+
+type Trials = Int where 0 <= it <= 6
+type Room = Int where 1 <= it <= 20
+
+test "no grade gets two more places than another that has puzzles to spare" (
+  counts: List<Trials>,
+  room: Room,
+) {
+  puzzle = puzzle_of("aa b bcc")
+  all = List.filled_by(counts.size, at => Graded {
+    puzzle,
+    trial_count: counts[at],
+    step_count: at,
+  })
+
+  chosen = choose(all, Grade.all, room)
+  expect chosen.size == min(room, all.size)
+  for spare in all.filter(each => not chosen.has(each)) {
+    peers = chosen.filter(each => each.grade() == spare.grade())
+    expect peers.all(peer => peer.trial_count <= spare.trial_count)
+    expect Grade.all.all(grade => chosen.count(each => each.grade() == grade) <= peers.size + 1)
+  }
+}
