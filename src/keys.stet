@@ -1,19 +1,25 @@
 // A puzzle's worked key: the solver's steps, without those that turned out not to matter.
+import parallel
 import ./boards { Board, Fact, Filling }
 import ./deduction { Step, Working, use_rules_of }
 import ./premises { Premises, is_true_of }
 import ./puzzles { Puzzle }
-import ./ranking { Grade }
+import ./ranking { Grade, Graded }
 import ./sums { Sum }
 import ./trials { supposing }
 
 pub type Key {
   pub readonly puzzle: Puzzle,
   pub readonly steps: List<Step>,
+  pub readonly trial_count: Int,
   pub readonly grade: Grade,
 }
   // A puzzle is graded easy exactly when its key has no trial.
   claim (@grade == :easy) == every step in @steps { step is not :ruled_out(_, _) }
+
+  // The count and the grade that the page shows are those of these very steps.
+  claim @trial_count == @steps.sum(step => trials.trials_in(step))
+  claim (@grade == :easy) == (@trial_count == 0) and (@grade == :hard) == (@trial_count > 3)
 
   // Each rule that it uses is a column of the sum, two of them together, or a rule about digits.
   claim use_rules_of(@steps, @puzzle.sum)
@@ -32,10 +38,12 @@ pub type Key {
   }
 
 pub fn Key.new(puzzle: Puzzle) -> Key {
+  claim result.puzzle == puzzle
+
   start = Board(puzzle.sum)
   working = replay(start, trim(start, trials.solve(puzzle), :answer))
   if not trials.ends_at_answer(working, puzzle) { panic("the key should reach the answer") }
-  grade = ranking.grade_of(trials.count(working.steps))
+  trial_count = trials.count(working.steps)
   prove working.follows_from(Premises.at_start(puzzle.sum))
   proof boards.solution_as_filling(puzzle.sum, puzzle.answer)
   proof premises.justified_steps_are_true(
@@ -43,7 +51,23 @@ pub fn Key.new(puzzle: Puzzle) -> Key {
     working.steps,
     puzzle.answer,
   )
-  Key { puzzle, steps: working.steps, grade }
+  Key { puzzle, steps: working.steps, trial_count, grade: ranking.grade_of(trial_count) }
+}
+
+// A key is trimmed after its puzzle was ranked, so this checks that it still has as many trials.
+pub fn work_out(chosen: [Graded]) -> List<Key> {
+  claim result.size == chosen.size
+  claim every at, key in result {
+    key.puzzle == chosen[at].puzzle
+      and key.trial_count == chosen[at].trial_count
+      and key.grade == chosen[at].grade()
+  }
+
+  parallel.map(chosen, graded => {
+    key = Key(graded.puzzle)
+    if key.trial_count != graded.trial_count { panic("a key should keep all its trials") }
+    key
+  })
 }
 
 type Goal = answer | dead_end

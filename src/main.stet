@@ -1,14 +1,14 @@
 // The command: reads a word list, and prints or saves a page of the puzzles that it yields.
 import cli
 import io
-import parallel
 import system
-import ./keys { Key }
-import ./puzzles { AddendCount, Harvest }
-import ./ranking { Grade, Graded, PuzzleCount }
+import ./puzzles { AddendCount, WordSum }
+import ./ranking { Grade, PuzzleCount }
+import ./selection { Request, Selection }
 import ./svg_page
 import ./text_page
 import ./words
+import ./keys
 
 type Format = svg | text
 
@@ -52,34 +52,54 @@ fn read_list(options: Options) -> words.WordList {
   words.parse(contents.utf8() else fail Failure.bad_input("the word list isn't UTF-8 text"))
 }
 
-fn summary(word_count: Int, harvest: Harvest, all: [Graded]) -> Text {
+fn summary(word_count: Int, selected: Selection) -> Text {
+  all = selected.found
   grades =
     Grade.all.map(grade => "{all.count(each => each.grade() == grade).with_commas()} {grade.name}")
-  tried = "{word_count.with_noun("word", "words")}, {harvest.tried.with_noun("sum", "sums")} tried"
+  tried = "{word_count.with_noun("word", "words")}, {selected.tried.with_noun("sum", "sums")} tried"
   "{tried}, {all.size.with_commas()} with exactly one solution ({grades.join(", ")})"
 }
 
+fn Options.request(self) -> Request {
+  Request { most_addends: @addends, grade: @grade, count: @count }
+}
+
+// These are all the keys that were selected for this list and these options, and there are some.
+spec fn is_selected(all: [keys.Key], options: Options) -> Bool {
+  all.size > 0 and any read_list returned list {
+    any Selection.new returned selected {
+      selected.list == list.words and selected.request == options.request() and selected.keys == all
+    }
+  }
+}
+
 fn run(options: Options) {
+  claim before svg_page.render(_, all) { is_selected(all, options) }
+  claim before text_page.render(_, all) { is_selected(all, options) }
+
+  // If it says that the list yields no puzzle, that's true, and it makes no page.
+  claim if fails :nothing_found(_) { io.save_or_print never called }
+  claim if fails :nothing_found(_) and options.grade is none {
+    any read_list returned list {
+      every sum: WordSum { not sum.is_good_for(list.words, options.addends) }
+    }
+  }
+
   list = read_list(options)
   for entry in list.left_out { tell("left out \"{entry}\", which isn't all letters") }
 
-  harvest = puzzles.search(list.words, options.addends)
-  all = ranking.grade_all(harvest.puzzles)
-  tell(summary(list.words.size, harvest, all))
-
-  wanted = Grade.all.filter(grade => options.grade is none or options.grade == grade)
-  chosen = ranking.choose(all, wanted, options.count)
-  if chosen.is_empty() {
+  selected = Selection(list.words, options.request())
+  tell(summary(list.words.size, selected))
+  if selected.keys.is_empty() {
     kind = options.grade.map(grade => "{grade.name} puzzle") else "puzzle"
     fail Failure.nothing_found(
       "this list yields no {kind}. More words or a larger --addends may help"
     )
   }
 
-  worked = parallel.map(chosen, graded => Key(graded.puzzle))
   page = match options.format {
-    :svg => svg_page.render(options.title, worked)
-    :text => text_page.render(options.title, worked)
+    :svg => svg_page.render(options.title, selected.keys)
+    :text => text_page.render(options.title, selected.keys)
   }
 
   io.save_or_print(options.out?.path(), add => add(page)) catch e {

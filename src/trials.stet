@@ -33,9 +33,13 @@ pub fn ends_at_answer(working: Working, puzzle: Puzzle) -> Bool {
   not working.is_dead_end()
 }
 
+pub spec fn trials_in(step: Step) -> Int {
+  if step is :ruled_out(_, inner) { 1 + inner.sum(each => trials_in(each)) } else { 0 }
+}
+
 // Counts the trials inside other trials too.
 pub fn count(steps: [Step]) -> Int {
-  claim result >= 0
+  claim result >= 0 and result == steps.sum(step => trials_in(step))
   claim (result == 0) == every step in steps { step is not :ruled_out(_, _) }
 
   var total = 0

@@ -25,7 +25,7 @@ pub data Line {
 pub fn Line.sentence(self) -> Text { "{@reason} {@conclusion}" }
 
 pub fn difficulty(key: Key) -> Text {
-  count = trials.count(key.steps)
+  count = key.trial_count
   "{key.grade.name}, {if count == 0 { "no trials" } else { count.with_noun("trial", "trials") }}"
 }
 

@@ -1,0 +1,59 @@
+// From a word list to the keys that go on the page, and the rules that those have to keep.
+import ./keys { Key }
+import ./puzzles { AddendCount, WordSum }
+import ./ranking { Grade, Graded, PuzzleCount, copies_in }
+import ./sums { all_differ }
+import ./words { Word }
+
+pub data Request { most_addends: AddendCount, grade: Grade?, count: PuzzleCount }
+
+pub fn Request.wants(self, grade: Grade) -> Bool { @grade is none or @grade == grade }
+
+pub type Selection {
+  pub readonly list: ProofOnly<List<Word>>,
+  pub readonly request: Request,
+  pub readonly tried: Int,
+  pub readonly found: List<Graded>,
+  pub readonly keys: List<Key>,  // in the page's order
+}
+  // Each good sum of the list was found once, and no other was.
+  claim every sum: WordSum {
+    copies_in(@found, sum) == Int(sum.is_good_for(@list, @request.most_addends))
+  }
+
+  // The page has only good sums of the list's words, and none twice.
+  claim every sum: WordSum {
+    @keys.count(key => key.puzzle.poses(sum)) <= Int(sum.is_good_for(@list, @request.most_addends))
+  }
+
+  // It has as many as were asked for, or else all that there are, and shows no other grade.
+  claim match @request.grade {
+    none => @keys.size == min(@request.count, @found.size)
+    some(grade) => @keys.size == min(@request.count, @found.count(each => each.grade() == grade))
+      and every key in @keys { key.grade == grade }
+  }
+
+  // Neither the counts of trials that it shows nor the grades ever fall.
+  claim every i in 1..@keys.size {
+    @keys[i - 1].trial_count <= @keys[i].trial_count
+      and Int(@keys[i - 1].grade) <= Int(@keys[i].grade)
+  }
+
+pub fn Selection.new(list: [Word], request: Request) -> Selection {
+  proved require all_differ(list)
+  claim result.list == list and result.request == request
+
+  harvest = puzzles.search(list, request.most_addends)
+  found = ranking.grade_all(harvest.puzzles)
+  wanted = Grade.all.filter(grade => request.wants(grade))
+  prove every grade: Grade { wanted.has(grade) == request.wants(grade) }
+  chosen = ranking.choose(found, wanted, request.count)
+  worked = keys.work_out(chosen)
+  prove worked.map(key => key.puzzle) == chosen.map(graded => graded.puzzle)
+  prove every sum: WordSum { copies_in(found, sum) == harvest.copies_of(sum) }
+  prove every sum: WordSum {
+    worked.count(key => key.puzzle.poses(sum)) == copies_in(chosen, sum)
+  }
+
+  Selection { list: proof_only(list), request, tried: harvest.tried, found, keys: worked }
+}
