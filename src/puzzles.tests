@@ -1,5 +1,5 @@
 import random
-import ./samples { disguised, drawn_numbers, sum_of }
+import ./samples { Width, disguised, drawn_numbers, sum_of }
 
 fn found_in(text: Str, most_addends: AddendCount) -> List<Text> {
   search(words.parse(text).words, most_addends).puzzles.map(puzzle => puzzle.sum.in_letters())
@@ -52,8 +52,6 @@ test "no sum is overlooked or found twice" (entries: [Entry; 5]) {
   list = Set.of(entries.map(entry => disguised(entry))).keys()
   expect found_in(list.join(" "), 3).sorted() == found_plainly(list.join(" "), 3).sorted()
 }
-
-type Width = Int where 1 <= it <= 16
 
 // The words of a true sum, and two near misses that bring in other letters.
 fn drawn_list(seed: u64, addends: AddendCount, width: Width) -> Text {

@@ -57,10 +57,17 @@ pub fn winter_puzzles() -> List<Puzzle> {
   puzzles.search(list.words, 3).puzzles
 }
 
+pub type Width = Int where 1 <= it <= 16
+
 // The numbers of a true sum, total last. The first addend has `width` digits, and later ones may be
 // ever shorter. The second is nearly as long, or the sum would seldom have just one solution. After
 // the first `different` addends, earlier ones are used again.
-pub fn drawn_numbers(edit rng: random.Rng, addends: Int, different: Int, width: Int) -> List<Int> {
+pub fn drawn_numbers(
+  edit rng: random.Rng,
+  addends: Int,
+  different: Int,
+  width: Width,
+) -> List<Int> {
   var numbers = List<Int>()
   for at in 0..addends {
     least = Int(10).pow(width - 1 - rng.below(min(width, at * at + 1)))
@@ -68,4 +75,16 @@ pub fn drawn_numbers(edit rng: random.Rng, addends: Int, different: Int, width: 
   }
 
   numbers + [numbers.sum()]
+}
+
+// Returns none if twenty true sums of this shape all have several solutions.
+pub fn drawn_puzzle(seed: u64, addends: Int, width: Width) -> Puzzle? {
+  var rng = random.new(seed)
+  for _ in 0..20 {
+    numbers = drawn_numbers(edit rng, addends, 3, width)
+    sum = sum_of(numbers.map(number => disguised(number)).join(" "))
+    if Puzzle.of(sum) is some(puzzle) { return puzzle }
+  }
+
+  none
 }

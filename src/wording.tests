@@ -1,7 +1,7 @@
 // A doubting reader, who checks a key from its printed words alone. It shares no code with the
 // solver: it works out each column from the sum, and tries every way to fill it in.
 import ./puzzles
-import ./samples { puzzle_of, winter_puzzles }
+import ./samples { Width, drawn_puzzle, puzzle_of, winter_puzzles }
 
 // What each letter or carry might be, by its printed name.
 type Marks = Map<Text, List<Int>>
@@ -11,7 +11,13 @@ type Tally = Map<Text, Int>
 
 fn number(text: Str) -> Int { text.to_int() else panic("not a number") }
 
-fn carry_into(column: Int) -> Text { "c{"₀₁₂₃₄₅₆₇₈₉".char_list()[column]}" }
+fn subscript(value: Int) -> Text {
+  "{if value > 9 { subscript(value / 10) } else { "" }}{"₀₁₂₃₄₅₆₇₈₉".char_list()[value % 10]}"
+}
+
+expect [9, 10, 12, 205].map(column => carry_into(column)) == ["c₉", "c₁₀", "c₁₂", "c₂₀₅"]
+
+fn carry_into(column: Int) -> Text { "c{subscript(column)}" }
 fn is_letter(name: Str) -> Bool { name.char_count() == 1 }
 fn tokens(text: Str) -> List<Text> { text.words().map(word => "{word.trim_chars(punctuation)}") }
 
@@ -140,6 +146,8 @@ fn read_key(words: [Text], all: [Line]) -> Marks {
       List.filled_by(if 1 < column <= width { words.size - 1 } else { 1 }, i => Int(i))
   }
 
+  opening = read_facts(all[0].reason.cut('.').0)
+  expect choices(opening, "carry") == List.filled_by(words.size - 1, i => Int(i))
   for letter in words.join("").chars {
     lowest = Int(words.any(word => word.starts_with("{letter}")))
     expect tokens(all[0].conclusion).has("{letter}") == (lowest == 1)
@@ -187,7 +195,15 @@ fn cross_off(edit marks: Marks, owner: Str, taken: Int) {
 }
 
 fn expect_convincing(puzzle: puzzles.Puzzle) {
-  marks = read_key(puzzle.sum.words(), lines(Key(puzzle)))
+  key = Key(puzzle)
+  all = lines(key)
+  expect difficulty(key) == match all.count(line => line.conclusion.starts_with("Suppose")) {
+    0 => "easy, no trials"
+    1 => "medium, 1 trial"
+    count => "{if count <= 3 { "medium" } else { "hard" }}, {count.with_commas()} trials"
+  }
+
+  marks = read_key(puzzle.sum.words(), all)
   for at, letter in puzzle.sum.letters { expect choices(marks, "{letter}") == [puzzle.answer[at]] }
 }
 
@@ -216,4 +232,22 @@ test "the keys that are checked use every kind of line" {
   }
 
   expect all.any(line => line.depth > 1)
+}
+
+// The reader is slow with many carries to choose from, so the next test has the taller sums.
+type FewAddends = Int where 2 <= it <= 4
+
+test "the key of a drawn sum is convincing" (seed: u64, addends: FewAddends, width: Width) {
+  set_time_limit(120s)
+  if drawn_puzzle(seed, addends, width) is some(puzzle) { expect_convincing(puzzle) }
+}
+
+test "so is that of a long sum, with each number of addends" {
+  set_time_limit(120s)
+  expect_convincing(drawn_puzzle(1, each(2..=10), each(6, 9, 12)) else panic("no puzzle was drawn"))
+}
+
+test "so is one of over a hundred columns, or with letters outside ASCII" {
+  set_time_limit(120s)
+  expect_convincing(puzzle_of(each("{"a".repeat(101)} b b{"c".repeat(101)}", "ßéнδ ıøжé ıøнéy")))
 }
