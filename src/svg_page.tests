@@ -1,6 +1,10 @@
-import ./samples { puzzle_of }
+import random
+import ./samples { Width, drawn_puzzle, puzzle_of }
 
-type Label { x: F64, y: F64, text: Text }
+// `strong` is the end of the text, if that's in bold.
+type Label { x: F64, y: F64, text: Text, strong: Text }
+
+const bold_tag = "<tspan font-weight='bold'>"
 
 fn attribute(tag: Str, name: Str) -> F64 {
   rest = tag.cut_text(" {name}=\"").1 else panic("no such attribute")
@@ -10,9 +14,13 @@ fn attribute(tag: Str, name: Str) -> F64 {
 fn labels(page: Str) -> List<Label> {
   page.split_text("<text").list()[1..].map(element => {
     (tag, rest) = element.cut('>')
-    inside = (rest else "").cut_text("</text>").0
-    text = inside.replace("<tspan font-weight='bold'>", "").replace("</tspan>", "")
-    Label { x: attribute(tag, "x"), y: attribute(tag, "y"), text: text.replace("&#39;", "'") }
+    inside = (rest else "").cut_text("</text>").0.replace("</tspan>", "").replace("&#39;", "'")
+    Label {
+      x: attribute(tag, "x"),
+      y: attribute(tag, "y"),
+      text: inside.replace(bold_tag, ""),
+      strong: inside.cut_text(bold_tag).1 else "",
+    }
   })
 }
 
@@ -50,4 +58,191 @@ test "every line of a key is drawn whole" {
   key = Key(puzzle_of("forty ten ten sixty"))
   drawn = labels(render("", [key])).map(label => label.text).join(" ").replace("\u{a0}", " ")
   expect drawn.ends_with(wording.lines(key).map(line => "{line.label} {line.sentence()}").join(" "))
+}
+
+// What follows reads a whole page as a person would: by where things are, and not by their order in
+// the file.
+
+fn tags(page: Str, name: Str, having: Str) -> List<Text> {
+  all = page.split_text("<{name}").list()[1..].map(element => "{element.cut('>').0}")
+  all.filter(tag => tag.contains(having))
+}
+
+fn boxes(page: Str, fill: Color) -> List<Area> {
+  tags(page, "rect", "fill=\"{fill.hex}\" stroke").map(tag => Area {
+    x: attribute(tag, "x"),
+    y: attribute(tag, "y"),
+    width: attribute(tag, "width"),
+    height: attribute(tag, "height"),
+  })
+}
+
+fn is_inside(x: F64, y: F64, area: Area) -> Bool {
+  area.x <= x <= area.x + area.width and area.y <= y <= area.y + area.height
+}
+
+type Row = List<Label>
+
+// From the top down, each from left to right.
+fn rows_of(all: [Label]) -> List<Row> {
+  in_order = all.sorted_by(label => (label.y, label.x))
+  in_order.chunks_by(label => label.y).map(row => copy row)
+}
+
+fn texts(row: [Label]) -> List<Text> { row.map(label => label.text) }
+
+// Returns the addends and then the total, which have to line up on the right.
+fn read_addition(take rows: List<Row>) -> List<Text> {
+  sign = rows[rows.size - 2].remove(0)
+  columns = rows[rows.size - 1].map(label => label.x)
+  expect sign.text == "+" and sign.x < columns[0]
+  expect columns.all(x => columns.count(other => other == x) == 1)
+  for row in rows {
+    expect row.map(label => label.x) == columns.last_items(row.size)
+  }
+
+  rows.map(row => texts(row).join(""))
+}
+
+// Returns the card's words.
+fn read_card(all: [Label], blanks: [Area], number: Int, key: Key) -> List<Text> {
+  rows = rows_of(all)
+  expect texts(rows[0] + rows[1]) == [key.grade.name.upper_ascii(), "{number}"]
+  words = read_addition(rows[2..rows.size - 1])
+
+  letters = rows[rows.size - 1]
+  expect texts(letters).join("").char_list() == Set.of(words.join("").char_list()).keys().sorted()
+  expect blanks.size == letters.size
+  for letter in letters {
+    expect blanks.count(blank => is_inside(letter.x, letter.y - blank.height, blank)) == 1
+  }
+
+  words
+}
+
+// The digits have to solve the words that were read from the card.
+fn check_answer(all: [Label], words: [Text]) {
+  rows = rows_of(all)
+  first = rows.size - words.size - 1
+  numbers = read_addition(rows[first..rows.size - 1])
+  expect numbers.map(number => number.size) == words.map(word => word.char_count())
+  expect numbers.all(number => not number.starts_with("0"))
+
+  (letters, digits) = (words.join("").char_list(), numbers.join("").char_list())
+  for at, letter in letters { expect letters.find(letter) == digits.find(digits[at]) }
+
+  carries = rows[..first].flat_map(row => row)
+  above = rows[first..rows.size - 2].flat_map(row => row)
+  var carry = 0, carries_seen = 0
+  for place, below in rows[rows.size - 2].reversed() {
+    expect digits_at(carries, below.x) == [carry].filter(each => each > 0)
+    expect digits_at(rows[rows.size - 1], below.x) == [place + 1]
+    carries_seen += Int(carry > 0)
+    added = digits_at(above, below.x).sum() + carry
+    expect below.text == "{added % 10}"
+    carry = added / 10
+  }
+
+  expect carry == 0 and carries.size == carries_seen
+}
+
+fn digits_at(all: [Label], x: F64) -> List<Int> {
+  all.filter(label => label.x == x).map(label => label.text.to_int() else panic("not a number"))
+}
+
+// A row that begins a line has its label too. `bars` are the strokes beside the trials.
+fn read_lines(all: [Label], bars: [Text]) -> List<Line> {
+  var lines = List<Line>(), last_y = 0.0
+  for row in rows_of(all) {
+    prose = row[row.size - 1]
+    expect row.size <= 2 and prose.y - last_y >= prose_size
+    last_y = prose.y
+    if row is [label, _] {
+      depth = bars.count(bar => attribute(bar, "y1") < label.y < attribute(bar, "y2"))
+      expect label.x == all[0].x + trial_indent * F64(depth)
+      lines.push(Line { depth, label: label.text, reason: "", conclusion: "" })
+    }
+
+    edit line = lines[lines.size - 1]
+    line.reason = continued(line.reason, prose.text.trim_suffix(prose.strong))
+    line.conclusion = continued(line.conclusion, prose.strong)
+  }
+
+  lines
+}
+
+fn continued(text: Str, more: Str) -> Text { "{text} {more}".replace("\u{a0}", " ").trim() }
+
+fn expect_read_back(all: [Key]) {
+  page = render("Sums", all)
+  drawn = labels(page)
+  [cutting_line] = tags(page, "line", "\"6 5\"") else panic("a page has one cutting line")
+  cut = attribute(cutting_line, "y1")
+  cards = boxes(page, :card).sorted_by(card => (card.y, card.x))
+  blanks = boxes(page, :paper)
+  strokes = tags(page, "line", "")
+  dividers = tags(page, "line", Color.rule.hex).map(tag => attribute(tag, "y1")).sorted()
+  expect cards.size == all.size and dividers.size == all.size and cut < dividers[0]
+
+  // Nothing above the cut gives an answer away.
+  loose = drawn.filter(
+    label => label.y < cut and not cards.any(card => is_inside(label.x, label.y, card))
+  )
+  expect texts(loose).join(" ") == "Sums {wording.instructions}"
+
+  for at, key in all {
+    card = cards[at]
+    expect 0.0 < card.x < page_width - card.width and card.y + card.height < cut
+    expect cards.count(other => is_inside(other.x, other.y, card)) == 1
+    on_card = drawn.filter(label => is_inside(label.x, label.y, card))
+    words =
+      read_card(on_card, blanks.filter(blank => is_inside(blank.x, blank.y, card)), at + 1, key)
+    expect words == key.puzzle.sum.words()
+
+    (top, bottom) = (dividers[at], dividers.get(at + 1) else attribute(page, "height"))
+    section = rows_of(drawn.filter(label => top < label.y < bottom))
+    title = "{at + 1}. {words[..words.size - 1].join(" + ")} = {words[words.size - 1]}"
+    expect texts(section[0]) == [title, wording.difficulty(key)]
+
+    body = section[1..].flat_map(row => row)
+    bars = strokes.filter(stroke => top < attribute(stroke, "y1") < bottom)
+    check_answer(body.filter(label => label.x <= margin + answer_width), words)
+    expect read_lines(body.filter(label => label.x > margin + answer_width), bars)
+      == wording.lines(key)
+  }
+}
+
+test "each card, answer and key of a page of different sums reads back" {
+  set_time_limit(120s)
+  all = [
+    "forty ten ten sixty",
+    "ßéнδ ıøжé ıøнéy",
+    "chill chill holly",
+    "aa b bcc",
+    "saturn uranus neptune pluto planets",
+    "aaaaaaaaaaaa b bcccccccccccc",
+    "donald gerald robert",
+    "send more money",
+  ]
+
+  expect_read_back(all[..each(1..=8)].map(text => Key(puzzle_of(text))))
+}
+
+test "so do those of a tall sum, beside short ones and above them" {
+  set_time_limit(120s)
+  tall = Key(drawn_puzzle(1, 10, 6) else panic("no puzzle was drawn"))
+  var all = List.filled(4, Key(puzzle_of("aa b bcc")))
+  all.insert(each(0..=4), tall)
+  expect_read_back(all)
+}
+
+test "so do those of a drawn page" (seed: u64) {
+  set_time_limit(120s)
+  var rng = random.new(seed), all = List<Key>()
+  for _ in 0..2 + rng.below(4) {
+    drawn = drawn_puzzle(u64(rng.below(1 << 32)), 2 + rng.below(2), Width(3 + rng.below(10)))
+    if drawn is some(puzzle) { all.push(Key(puzzle)) }
+  }
+
+  if not all.is_empty() { expect_read_back(all) }
 }
