@@ -20,6 +20,18 @@ test "the list comes from a file or from standard input" with scenarios {
   })
 }
 
+test "the options reach a page of several sums, in either format" with scenarios {
+  list = "snow ice sleet frost storm tea toast roast trees star"
+  request = Request { most_addends: 3, grade: :medium, count: 4 }
+  all = Selection(words.parse(list).words, request).keys
+  expect all.size == 4
+  with_tool(() => {
+    options = "-a 3 -g medium -n 4 -t Winter"
+    expect run_command(options, input: list).stdout == svg_page.render("Winter", all)
+    expect run_command("{options} -f text", input: list).stdout == text_page.render("Winter", all)
+  })
+}
+
 test "the page can be saved, but not over the list" with scenarios {
   with_tool(() => {
     expect run_command("list -o page") == CommandResult { stderr: found_one }

@@ -34,3 +34,32 @@ awk '
     if (keys != 586) { print "expected 586 keys, but got " keys; exit 1 }
   }
 ' "$list" page
+
+# The SVG has to show the same as that text. Both are reduced to a line for each card and each key,
+# without spaces. The tests in src/svg_page.tests check where things are drawn.
+"$PROGRAM" "$list" --count 1000 --out page.svg
+
+awk '
+  # A row is drawn from its units.
+  function row(word) { return word == "" ? "" : row(substr(word, 2)) substr(word, 1, 1) }
+
+  /^[0-9]+\. .*\)$/ {
+    gsub(/[(,]/, "", $7)
+    grade[$1] = $7 "," $8 $9
+    printf "\n%d%s", $1, toupper($7) row($2) row($4) row($6) "+"
+  }
+
+  /^[0-9]+\. .* is / { printf "\n%s", $1 $2 $3 $4 $5 $6 grade[$1] row($8) row($10) row($12) "+" }
+  /^ / { sub(/:/, ""); printf "%s", $0 }
+' page | tr -d ' )' > from_text
+
+# This leaves out the headings, and the small centered marks around each sum.
+no_break_space=$(printf '\302\240')
+awk '
+  BEGIN { RS = "<"; FS = ">" }
+  !/^(text|tspan) / || (/"middle"/ && (/Georgia/ || !/#22303c/)) { next }
+  { printf "%s%s", (/Georgia/ ? "\n" : ""), $2 }
+' page.svg | sed "s/&#39;/'/g; s/$no_break_space//g; s/ //g" > from_svg
+
+test "$(grep -c . from_svg)" = $((2 * 586))
+cmp from_text from_svg
