@@ -124,6 +124,11 @@ pub fn Sum.repeats_a_word(self) -> Bool {
 pub fn Sum.rows(self) -> List<Spelling> { @addends + [@total] }
 
 pub fn Sum.words(self) -> List<Text> {
+  // What's handed to a page is the sum's words, letter for letter.
+  claim result.size == @addends.size + 1
+    and words.is_written_as(@total_word(), result[@addends.size])
+  claim every at, word in @addend_words() { words.is_written_as(word, result[at]) }
+
   @rows().map(row => words.text_of(row.map(letter => @letters[letter])))
 }
 

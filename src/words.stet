@@ -41,4 +41,20 @@ fn capital(letter: Char) -> Char {
   if unicode.fold_char(upper) == unicode.fold_char(letter) { upper } else { letter }
 }
 
-pub fn text_of(word: [Char]) -> Text { word.map(letter => "{letter}").join("") }
+pub fn text_of(word: [Char]) -> Text {
+  claim is_written_as(word, result)
+
+  var text = ""
+  for at, letter in word {
+    invariant is_written_as(word[..at], text)
+
+    proof utf8_chars_join(text, "{letter}")
+    text.push_char(letter)
+  }
+
+  text
+}
+
+pub spec fn is_written_as(word: [Char], text: Str) -> Bool {
+  utf8_chars(text) == word.map(letter => Int(letter))
+}

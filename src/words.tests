@@ -24,3 +24,35 @@ test "a word differs from its entry only in case" (entry: Text) {
     expect unicode.equals_no_case(text_of(word), unicode.nfc(entry))
   }
 }
+
+table Entry | typed: Str         | shown: Str {
+  snow      | "snow"             | "SNOW"
+  capital   | "Snow"             | "SNOW"
+  short     | "a"                | "A"
+  long      | "Uncopyrightables" | "UNCOPYRIGHTABLES"
+  accent    | "noe\u{308}l"      | "NOËL"
+  hyphen    | "ice-cap"          | ""
+  hash      | "no#1"             | ""
+}
+
+table Gap | typed: Str {
+  space   | " "
+  comma   | ","
+  wide    | " ,\t\u{2003}"
+  line    | "\r\n"
+  comment | "\n # sun, sea\r"
+}
+
+test "a drawn list loses no entry and gains none" (entries: List<(Gap, Entry)>) {
+  text = entries.map(((gap, entry)) => gap.typed + entry.typed).join("")
+  var shown = List<Text>(), left_out = List<Text>()
+  for (_, entry) in entries {
+    if entry.shown.is_empty() {
+      left_out.push_unique(entry.typed)
+    } else {
+      shown.push_unique(entry.shown)
+    }
+  }
+
+  expect words_in(text) == shown and parse(text).left_out == left_out
+}
