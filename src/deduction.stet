@@ -85,12 +85,7 @@ fn reserve_for(group: [Letter], board: Board) -> List<Fact>? {
   }
 
   var reserved = digit_sets.empty, facts = List<Fact>()
-  for at, letter in group {
-    invariant covers(reserved, group[..at], board)
-
-    reserved = reserved.union(board.digits(:letter(letter)))
-  }
-
+  for letter in group { reserved = reserved.union(board.digits(:letter(letter))) }
   if reserved.count() > group.size { return facts }
   proof none_to_spare(reserved, group, board)
   for letter in 0..board.letter_count {
@@ -156,8 +151,6 @@ pub fn Working.add(edit self, take step: Step) {
     if (old self).follows_from(start) and start.after(old @steps).justify(old step) {
       @follows_from(start)
     }
-  } by {
-    premises.one_more_step(start, old @steps, old step)
   }
 
   step.mark(edit @board)

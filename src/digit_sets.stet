@@ -44,12 +44,6 @@ pub fn DigitSet.only(self) -> Digit? {
   if @count() == 1 { Digit(@bits.trailing_zeros()) } else { none }
 }
 
-pub proof fn each_digit_counts(set: DigitSet, a: Digit, b: Digit, c: Digit) {
-  claim if set.has(a) and set.has(b) and set.has(c) {
-    set.count() >= 1 + Int(b != a) + Int(c != a and c != b)
-  } by bits
-}
-
 // Gives a set's digits in rising order.
 pub type Rising { rest: u16 }
 

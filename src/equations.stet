@@ -213,7 +213,6 @@ fn mark_fits(
   choices = board.digits(term.unknown).without(if is_letter { used } else { digit_sets.empty })
   var can_hold = false
   for digit in choices.rising() {
-    invariant keeps_marks(old fitting, fitting)
     invariant every filling: Filling {
       if fits(filling, terms, board, so_far, used) {
         _rest.will_give(filling.digit(term.unknown))
@@ -222,12 +221,6 @@ fn mark_fits(
     }
 
     now_used = if is_letter { used.union(DigitSet.just(digit)) } else { used }
-    prove every filling: Filling {
-      if fits(filling, terms, board, so_far, used) and filling.digit(term.unknown) == digit {
-        fits(filling, terms[..at], board, so_far + term.factor * digit, now_used)
-      }
-    }
-
     if mark_fits(terms[..at], board, so_far + term.factor * digit, now_used, edit fitting) {
       fitting[at].digits = fitting[at].digits.union(DigitSet.just(digit))
       can_hold = true

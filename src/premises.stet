@@ -54,18 +54,7 @@ pub spec fn Premises.justify_in_turn(self, steps: [Step]) -> Bool {
   every at, step in steps { @after(steps[..at]).justify(step) }
 }
 
-pub proof fn one_more_step(premises: Premises, steps: [Step], next: Step) {
-  claim if premises.justify_in_turn(steps) and premises.after(steps).justify(next) {
-    premises.justify_in_turn(steps + [next])
-  }
-
-  claim every filling: Filling {
-    premises.after(steps + [next]).allow(filling)
-      == (premises.after(steps).allow(filling) and is_true_of(next, filling))
-  }
-}
-
-// So steps that follow from true premises never rule out a solution.
+// Steps that follow from true premises never rule out a solution.
 pub proof fn justified_steps_are_true(premises: Premises, steps: [Step], digits: [Digit]) {
   require premises.sum.is_solved_by(digits), premises.allow(Filling.of(premises.sum, digits))
   require use_rules_of(steps, premises.sum), premises.justify_in_turn(steps)

@@ -157,7 +157,6 @@ fn Draft.extend(edit self, candidates: [Word]) {
     proof with_or_without(plan, candidates, at)
     if @admit_letters(word) {
       @addends.push(word)
-      prove @plan() == plan.adding(word)
       proof as_it_stands(@plan(), candidates[at..])
       if @addends.size >= 2 { @try_sum() }
       if @addends.size < @most_addends { @extend(candidates[at..]) }

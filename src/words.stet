@@ -48,7 +48,6 @@ pub fn text_of(word: [Char]) -> Text {
   for at, letter in word {
     invariant is_written_as(word[..at], text)
 
-    proof utf8_chars_join(text, "{letter}")
     text.push_char(letter)
   }
 

@@ -32,8 +32,6 @@ proof fn same_letters(sum: Sum) {
 proof fn same_differences(cipher: Cipher, sum: Sum) {
   claim cipher.tells_apart(sum.addend_words(), sum.total_word())
     == all_differ(cipher.digits_for(sum))
-
-  same_letters(sum)
 }
 
 proof fn same_verdict(cipher: Cipher, sum: Sum) {
@@ -48,15 +46,12 @@ proof fn same_verdict(cipher: Cipher, sum: Sum) {
 
   prove sum.addends.sum(row => sums.value(row, digits))
     == sum.addend_words().sum(word => cipher.number(word))
-  prove every row in sum.addends { digits.get(row[0]) == cipher.digit(sum.word_of(row)[0]) }
 }
 
 proof fn solution_as_cipher(sum: Sum, digits: List<Digit>) {
   require sum.is_solved_by(digits)
   claim cipher_of(sum, digits).digits_for(sum) == digits
   claim cipher_of(sum, digits).solves_words_of(sum)
-
-  prove cipher_of(sum, digits).digits_for(sum) == digits
 
   same_verdict(cipher_of(sum, digits), sum)
 }
@@ -92,6 +87,4 @@ pub proof fn two_answers(sum: Sum, first: List<Digit>, second: List<Digit>) {
   solution_as_cipher(sum, first)
   solution_as_cipher(sum, second)
   same_letters(sum)
-  prove not cipher_of(sum, first)
-    .agrees_with(cipher_of(sum, second), sum.addend_words(), sum.total_word())
 }

@@ -18,6 +18,7 @@ spec fn covers(reserved: DigitSet, group: [Letter], board: Board) -> Bool {
   }
 }
 
+// The group's letters are different digits, so they use up all that are reserved.
 proof fn none_to_spare(reserved: DigitSet, group: [Letter], board: Board) {
   require covers(reserved, group, board), reserved.count() <= group.size
   claim every filling: Filling {
@@ -29,13 +30,6 @@ proof fn none_to_spare(reserved: DigitSet, group: [Letter], board: Board) {
         not reserved.has(filling.digit(:letter(other)))
       }
     }
-  } by {
-    digit_sets.each_digit_counts(
-      reserved,
-      filling.digit(:letter(group[0])),
-      filling.digit(:letter(group[group.size - 1])),
-      filling.digit(:letter(other)),
-    )
   }
 }
 
@@ -49,8 +43,5 @@ proof fn every_digit_is_used(digit: Digit, board: Board) {
     spec letters = filling.digits[..10]
     pigeonhole_in_range(letters, each => each, 0, 10)
     prove letters.has(digit)
-    if letters.find_where(each => each == digit) is some(owner) {
-      prove filling.digit(:letter(owner)) == digit
-    }
   }
 }

@@ -27,15 +27,7 @@ proof fn no_excess(sum: Sum, digits: [Digit], place: Size) {
   require sum.is_solved_by(digits)
   claim column_excess(sum, place, Filling.of(sum, digits)) == 0
 
-  if place < sum.total.size {
-    solutions.column_adds_up(sum, digits, place)
-    spec above = sum.addends.filter_map(word => letter_at(word, place))
-    sum_same(
-      above,
-      letter => Filling.of(sum, digits).digit(:letter(letter)),
-      letter => digits.get(letter) else 0,
-    )
-  }
+  if place < sum.total.size { solutions.column_adds_up(sum, digits, place) }
 }
 
 pub proof fn holds_for_solution(equation: Equation, sum: Sum, digits: [Digit]) {

@@ -62,16 +62,6 @@ spec fn share(total: Word, list: [Word], most_addends: Int, sum: WordSum) -> Int
   )
 }
 
-proof fn words_on_the_way(addends: [Word], candidates: [Word], whole: [Word]) {
-  claim if leads_to(addends, candidates, whole) {
-    (every word in addends { whole.has(word) })
-      and every word in whole { addends.has(word) or candidates.has(word) }
-  }
-
-  prove every word in addends { addends.count_of(word) > 0 }
-  prove every word in whole { whole.count_of(word) > 0 }
-}
-
 // A sum has either one more of this candidate, or no more of it.
 proof fn with_or_without(plan: Plan, candidates: [Word], at: Int) {
   require is_longest_first(candidates), 0 <= at < candidates.size
@@ -79,33 +69,7 @@ proof fn with_or_without(plan: Plan, candidates: [Word], at: Int) {
     plan.yields(candidates[at..], sum)
       == plan.adding(candidates[at]).yields(candidates[at..], sum)
         + plan.yields(candidates[at + 1..], sum)
-  } by {
-    one_more_or_none(
-      plan.addends,
-      candidates[at],
-      candidates[at..],
-      candidates[at + 1..],
-      sum.addends,
-    )
   }
-}
-
-proof fn one_more_or_none(
-  addends: [Word],
-  next: Word,
-  candidates: [Word],
-  rest: [Word],
-  whole: [Word],
-) {
-  require candidates == [next] + rest, not rest.has(next)
-  claim Int(leads_to(addends, candidates, whole))
-    == Int(leads_to(addends + [next], candidates, whole)) + Int(leads_to(addends, rest, whole))
-
-  prove every word: Word {
-    (addends + [next]).count_of(word) == addends.count_of(word) + Int(word == next)
-  }
-
-  prove every word: Word { candidates.has(word) == (word == next or rest.has(word)) }
 }
 
 proof fn no_room_for_more(addends: [Word], whole: [Word]) {
@@ -114,12 +78,7 @@ proof fn no_room_for_more(addends: [Word], whole: [Word]) {
   claim every word: Word { addends.count_of(word) == whole.count_of(word) }
 
   if addends.last() is some(last) {
-    prove addends.count_of(last) > 0 and whole.has(last)
     if whole.find_where(word => word == last) is some(at) {
-      prove every word: Word {
-        whole.without(at).count_of(word) == whole.count_of(word) - Int(word == last)
-      }
-
       no_room_for_more(addends[..addends.size - 1], whole.without(at))
     }
   }
@@ -152,14 +111,8 @@ proof fn one_order_is_enough(plan: Plan) {
     )
   } by {
     if is_permutation(plan.addends, sum.addends) {
-      prove leads_to(plan.addends, [], sum.addends)
-      permutation_size(plan.addends, sum.addends)
       if has_one_solution(plan.addends, plan.total) {
         ciphers.order_is_ignored(plan.addends, sum.addends, plan.total)
-      }
-
-      if has_one_solution(sum.addends, plan.total) {
-        ciphers.order_is_ignored(sum.addends, plan.addends, plan.total)
       }
     }
   }
@@ -168,7 +121,6 @@ proof fn one_order_is_enough(plan: Plan) {
 proof fn crowded_out(plan: Plan, candidates: [Word], letters: [Char]) {
   require plan.has_letters(letters), letters.size > 10
   claim every sum: WordSum { plan.yields(candidates, sum) == 0 } by {
-    words_on_the_way(plan.addends, candidates, sum.addends)
     if leads_to(plan.addends, candidates, sum.addends) {
       ciphers.too_many_letters(sum.addends, plan.total, letters)
     }
@@ -178,7 +130,6 @@ proof fn crowded_out(plan: Plan, candidates: [Word], letters: [Char]) {
 proof fn rest_are_too_short(plan: Plan, rest: [Word]) {
   require plan.addends.is_empty(), every word in rest { word.size < plan.total.size - 1 }
   claim every sum: WordSum { plan.yields(rest, sum) == 0 and plan.yields([], sum) == 0 } by {
-    words_on_the_way(plan.addends, rest, sum.addends)
     if plan.yields(rest, sum) == 1 { ciphers.too_short(sum.addends, plan.total) }
   }
 }
@@ -190,12 +141,8 @@ proof fn nothing_is_filtered_out(plan: Plan, list: [Word], candidates: [Word]) {
   claim every sum: WordSum {
     plan.yields(candidates, sum) == share(plan.total, list, plan.most_addends, sum)
   } by {
-    words_on_the_way(plan.addends, candidates, sum.addends)
-    prove every word in candidates { list.has(word) }
     if share(plan.total, list, plan.most_addends, sum) == 1 {
       ciphers.no_addend_is_too_long(sum.addends, sum.total)
-      prove every word in sum.addends { candidates.has(word) }
-      prove leads_to(plan.addends, candidates, sum.addends)
     }
   }
 }
@@ -203,8 +150,6 @@ proof fn nothing_is_filtered_out(plan: Plan, list: [Word], candidates: [Word]) {
 proof fn same_choices(addends: [Word], list: [Word], reordered: [Word], most_addends: Int) {
   require is_permutation(reordered, list)
   claim is_choice(addends, list, most_addends) == is_choice(addends, reordered, most_addends)
-
-  permutation_has_same_items(reordered, list)
 }
 
 proof fn parts_add_up(

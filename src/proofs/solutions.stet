@@ -146,9 +146,6 @@ pub proof fn column_adds_up(sum: Sum, digits: [Digit], place: Size) {
     == digits[sum.total[sum.total.size - 1 - place]] + 10 * carry_into(sum, digits, place + 1)
 
   carry_is_owed(sum, digits, 0)
-  carry_is_owed(sum, digits, place)
-  carry_is_owed(sum, digits, place + 1)
-  carry_is_owed(sum, digits, sum.total.size)
   owed_step(sum, digits, place)
   letters_in_column(sum.addends, digits, place)
 }

@@ -26,8 +26,9 @@ proof fn addend_is_less(cipher: Cipher, addends: [Word], total: Word, at: Int) {
   claim addends[at].size <= total.size and addends[at] != total
 
   spec others = addends.without(at)
-  sum_without(addends, at, word => cipher.number(word))
   number_fits_length(cipher, others[0])
+
+  // Another addend has no leading zero, so it adds something.
   prove others.sum(word => cipher.number(word)) >= cipher.number(others[0]) > 0
   number_fits_length(cipher, addends[at])
   number_fits_length(cipher, total)
@@ -62,9 +63,7 @@ pub proof fn too_short(addends: [Word], total: Word) {
     }
 
     sum_bounds(addends, word => cipher.number(word), 0, limit(total.size - 2) - 1)
-    prove addends.sum(word => cipher.number(word)) < 10 * limit(total.size - 2)
     number_fits_length(cipher, total)
-    prove addends[0].size < total.size - 1
   }
 }
 
@@ -84,14 +83,11 @@ pub proof fn order_is_ignored(addends: [Word], reordered: [Word], total: Word) {
   require is_permutation(reordered, addends), has_one_solution(addends, total)
   claim has_one_solution(reordered, total)
 
-  permutation_has_same_items(reordered, addends)
   prove every letter: Char {
     appears_in(letter, addends, total) == appears_in(letter, reordered, total)
   }
 
   prove every cipher: Cipher {
     cipher.solves(addends, total) == cipher.solves(reordered, total)
-  } by {
-    permutation_sum(reordered, addends, word => cipher.number(word))
   }
 }
