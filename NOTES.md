@@ -11,6 +11,7 @@
 3. A puzzle graded easy needs no trial and error, and one that needs less trial is never put after one that needs more.
 4. Each line of the key follows from the lines before it, and the key ends at the solution.
 5. No good sum is overlooked. If the program says that my list yields nothing, that's true, and it makes no page.
+6. A page is never empty, has no sum twice, and shows no grade but the one that I asked for.
 
 ## Other rules
 - Words are shown in capitals, and entries that differ only in case are one word. É and E are different letters. A letter with no capital of its own, such as ß or ı, stays as it is.
