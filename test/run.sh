@@ -25,6 +25,9 @@ expect_text out 'SEND + MORE = MONEY'
 expect_exit 0 "$PROGRAM" in --out page.svg
 expect_text page.svg '</svg>'
 
+expect_exit 2 "$PROGRAM" --out in < in
+expect_text in 'send more money'
+
 echo 'sun beach' > barren
 expect_exit 1 "$PROGRAM" barren --out none.svg
 expect_text err 'yields no puzzle'
