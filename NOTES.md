@@ -24,4 +24,4 @@
 - If there are fewer sums than `--count`, the page has them all. No other grade stands in for the one asked for.
 - The page is as wide as A4, and as long as its key needs.
 - A count of the sums tried and found goes to standard error.
-- The page is never saved over the named word list.
+- The page is never saved over the word list, whether that's named or redirected with `<`. The program can't tell which file a pipe's words came from.

@@ -36,11 +36,20 @@ Options is cli.Cli {
 
 type Failure = nothing_found(Text) | bad_input(Text) | write_failed(Text)
 
+// The list's file may be named, or standard input may be redirected from it.
+fn would_overwrite_list(options: Options) -> Bool {
+  out = options.out else return false
+  target = io.stat(out.path()) else return false
+  if options.list is some(list) {
+    io.stat(list.path()) is some(source) and source.is_same_file(target)
+  } else {
+    Stdin.stat_file() is :ok(source) and source.is_same_file(target)
+  }
+}
+
 fn read_list(options: Options) -> words.WordList {
   contents = {
-    if options.list is some(list)
-        and options.out is some(out)
-        and io.is_same_file(list.path(), out.path()) {
+    if would_overwrite_list(options) {
       fail Failure.bad_input("the page would overwrite the word list")
     }
 
