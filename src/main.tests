@@ -46,6 +46,17 @@ test "the page can be saved, but not over the list" with scenarios {
   })
 }
 
+test "a page that can't be written isn't blamed on the list" with scenarios {
+  with_tool(() => {
+    write_file("locked/page", "")
+    scenarios.main_host().edit_disk(disk => disk.denied.push("locked/page"))
+    list = each("list", "")
+    out = each("locked/page", "missing/page", "list/page", "locked", "x".repeat(300))
+    result = run_command("{list} -o {out}", input: "send more money")
+    expect result.exit_code == 3 and result.stderr.contains(out)
+  })
+}
+
 test "a list that yields nothing makes no page, and no spelling is bent to help it" with scenarios {
   with_tool(() => {
     expect run_command("-o page", input: "send more mon-ey") == CommandResult {
