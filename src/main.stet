@@ -39,7 +39,8 @@ type Failure = nothing_found(Text) | bad_input(Text) | write_failed(Text)
 // The list's file may be named, or standard input may be redirected from it.
 fn would_overwrite_list(options: Options) -> Bool {
   out = options.out else return false
-  target = io.stat(out.path()) else return false
+  existing = io.stat(out.path()) catch e { fail Failure.write_failed("{e}") }
+  target = existing else return false
   if options.list is some(list) {
     io.stat(list.path()) is some(source) and source.is_same_file(target)
   } else {
