@@ -56,3 +56,11 @@ test "a drawn list loses no entry and gains none" (entries: List<(Gap, Entry)>) 
 
   expect words_in(text) == shown and parse(text).left_out == left_out
 }
+
+test "a comment ends where a word processor's line does" {
+  expect words_in("# winter\u{2028}send\u{2028}more\u{2028}money") == ["SEND", "MORE", "MONEY"]
+}
+
+test "two lists can be joined, though each begins with a byte-order mark" {
+  expect words_in("\u{feff}snow\n\u{feff}# more words\n\u{feff}ice") == ["SNOW", "ICE"]
+}
