@@ -41,10 +41,18 @@ table Gap | typed: Str {
   wide    | " ,\t\u{2003}"
   line    | "\r\n"
   comment | "\n # sun, sea\r"
+  joined  | "\n\u{feff}"
+  heading | "\r\u{feff}# sun, sea\n"
 }
 
-test "a drawn list loses no entry and gains none" (entries: List<(Gap, Entry)>) {
-  text = entries.map(((gap, entry)) => gap.typed + entry.typed).join("")
+// The line ends that Unicode lists.
+type LineEnd = Int where 0 <= it < 7
+
+fn line_end(which: LineEnd) -> Char { "\n\u{b}\u{c}\r\u{85}\u{2028}\u{2029}".char_list()[which] }
+
+test "a drawn list loses no entry and gains none" (entries: List<(Gap, Entry)>, end: LineEnd) {
+  typed = entries.map(((gap, entry)) => gap.typed + entry.typed).join("")
+  text = typed.replace("\r", "{line_end(end)}")
   var shown = List<Text>(), left_out = List<Text>()
   for (_, entry) in entries {
     if entry.shown.is_empty() {
