@@ -14,7 +14,9 @@ pub fn parse(text: Str) -> WordList {
   claim result.words.all_distinct(word => word)
 
   var words = Set<Word>(), left_out = Set<Text>()
-  for line in text.trim_prefix("\u{feff}").split_in(line_ends) {
+  for marked_line in unicode.split_where(text, c => is_line_end(c)) {
+    // Where files were joined, a byte-order mark may begin any line.
+    line = marked_line.trim_prefix("\u{feff}")
     if unicode.trim(line).starts_with("#") { continue }
     for entry in unicode.split_where(line, c => c.is_space() or c == ',') {
       if entry.is_empty() { continue }
@@ -25,7 +27,7 @@ pub fn parse(text: Str) -> WordList {
   WordList { words: words.keys(), left_out: left_out.keys() }
 }
 
-const line_ends = ascii_set("\r\n")
+fn is_line_end(c: Char) -> Bool { c is '\n'..='\r' | '\u{85}' | '\u{2028}' | '\u{2029}' }
 
 // Returns none unless the entry is all letters. An accent that was typed after its letter is joined
 // to it first, so that É is the same letter however it was entered.
