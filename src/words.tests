@@ -72,3 +72,5 @@ test "a comment ends where a word processor's line does" {
 test "two lists can be joined, though each begins with a byte-order mark" {
   expect words_in("\u{feff}snow\n\u{feff}# more words\n\u{feff}ice") == ["SNOW", "ICE"]
 }
+
+expect words_in("straße STRAẞE") == ["STRAßE"]
