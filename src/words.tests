@@ -74,3 +74,25 @@ test "two lists can be joined, though each begins with a byte-order mark" {
 }
 
 expect words_in("straße STRAẞE") == ["STRAßE"]
+
+fn every_letter() -> List<Char> {
+  List
+    .filled_by(0x110000, code => Char.of(u32(code)))
+    .filter_map(c => c)
+    .filter(c => unicode.is_letter(c))
+}
+
+test "every letter is read the same in each of its cases" {
+  set_time_limit(120s)
+  for letter in every_letter() {
+    for other in [
+      unicode.upper_char(letter),
+      unicode.lower_char(letter),
+      unicode.fold_char(letter),
+    ] {
+      if other != letter and unicode.equals_no_case("{letter}", "{other}") {
+        expect word_of("{letter}") == word_of("{other}")
+      }
+    }
+  }
+}
