@@ -14,7 +14,7 @@
 6. A page is never empty, has no sum twice, and shows no grade but the one that I asked for.
 
 ## Other rules
-- Words are shown in capitals, and entries that differ only in case are one word. É and E are different letters. A letter with no capital of its own, such as ß or ı, stays as it is.
+- Words are shown in capitals, and entries that differ only in case are one word. É and E are different letters. A letter with no usual capital of its own, such as ß or ı, is shown small.
 - A word with an accent or a mark that Unicode can't join to its letter is left out.
 - A phrase such as "new year" is two words.
 - Longer addends go on top, and another order of the same addends isn't another sum.

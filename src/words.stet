@@ -39,8 +39,9 @@ pub fn word_of(entry: Str) -> Word? {
 
 // A letter stays small if its capital belongs to another letter, as with the dotless ı and I.
 fn capital(letter: Char) -> Char {
-  upper = unicode.upper_char(letter)
-  if unicode.fold_char(upper) == unicode.fold_char(letter) { upper } else { letter }
+  caseless = unicode.fold_char(letter)
+  upper = unicode.upper_char(caseless)
+  if unicode.fold_char(upper) == caseless { upper } else { caseless }
 }
 
 pub fn text_of(word: [Char]) -> Text {
