@@ -74,6 +74,14 @@ test "a list that yields nothing makes no page, and no spelling is bent to help 
   })
 }
 
+test "a word that can't be drawn as it's spelled is reported, and makes no sum" with scenarios {
+  with_tool(() => {
+    list = each("אבגד הוזב הוגבח", "\u{fb01}re tree", "sen\u{3164} more money")
+    result = run_command("", input: list)
+    expect result.exit_code == 1 and result.stderr.starts_with("wordsums: left out ")
+  })
+}
+
 test "no other grade stands in for the one that was asked for" with scenarios {
   with_tool(() => {
     expect run_command("list --grade easy") == run_command("list")
