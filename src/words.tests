@@ -1,3 +1,5 @@
+import unicode/saslprep
+
 fn words_in(text: Str) -> List<Text> { parse(text).words.map(word => text_of(word)) }
 
 test "words are split at spaces, commas and line ends, and kept once" {
@@ -95,4 +97,25 @@ test "every letter is read the same in each of its cases" {
       }
     }
   }
+}
+
+// SASLprep has its own table of directions, and refuses a text that mixes the two.
+fn runs_leftward(letter: Char) -> Bool {
+  _ = saslprep.prepare_query("a{letter}") catch e { return e is :bad_direction }
+  unicode.script(letter) is :nko | :samaritan | :mandaic | :phoenician | :adlam | :hanifi_rohingya
+}
+
+test "every letter that's kept can be seen, is one letter, and is read from the left" {
+  set_time_limit(120s)
+  for typed in every_letter() {
+    word = word_of("{typed}") else continue
+    expect not word.any(letter => runs_leftward(letter) or unicode.is_default_ignorable(letter))
+    expect word.size == unicode.nfkc(text_of(word)).char_count()
+  }
+}
+
+test "the ordinary letters of other alphabets are kept" {
+  entry =
+    each("åçéîñøßþ", "łőğış", "tết", "ήλιος", "сніжок", "ձյուն", "ゆき", "雪", "겨울", "ʻāina")
+  expect words_in(entry).size == 1 and parse(entry).left_out.is_empty()
 }
