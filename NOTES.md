@@ -4,6 +4,7 @@
 - Where does reasoning end and trial begin? The spec doesn't say. Here, reasoning is working through one column, or two nearby ones in which two letters cancel, with at most three letters still unknown. So is crossing off digits that one or two letters have used up, and placing a digit that only one of ten letters can take. Anything more is a trial. That makes SEND + MORE = MONEY easy.
 - Should a page have the easiest sums, or a mix? It has a mix, unless `--grade` is given.
 - May a word be added twice? It may, as in the well-known FORTY + TEN + TEN = SIXTY.
+- Should Hebrew, Arabic and other words that run from right to left make puzzles? They're reported and left out. To use them, their last letter would have to be the leading digit, and the key would need another layout.
 
 ## Rules that must always hold
 1. Every sum on the page has exactly one solution, in which different letters are different digits and no word begins with zero.

@@ -96,7 +96,7 @@ fn run(options: Options) {
   }
 
   list = read_list(options)
-  for entry in list.left_out { tell("left out \"{entry}\", which isn't all letters") }
+  for entry, flaw in list.left_out { tell("left out \"{entry}\", which {flaw.description}") }
 
   selected = Selection(list.words, options.request())
   tell(summary(list.words.size, selected))

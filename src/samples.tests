@@ -5,7 +5,9 @@ import ./puzzles { Puzzle }
 import ./sums { Digit, Sum }
 import ./words { Word }
 
-pub fn word(text: Str) -> Word { words.word_of(text) else panic("a sample is all letters") }
+pub fn word(text: Str) -> Word {
+  words.word_of(text) catch _ { panic("a sample is all letters") }
+}
 
 // The last word is the total, as in "send more money".
 pub fn sum_of(text: Str) -> Sum {

@@ -4,37 +4,65 @@ import unicode
 
 pub type Word = List<Char> where it.size > 0
 
+// Why an entry can't be drawn as it's spelled, with a letter in each column.
+pub table Flaw  | description: Str {
+  not_letters   | "isn't all letters"
+  ligature      | "has two letters joined into one character"
+  right_to_left | "is written from right to left"
+}
+
 pub data WordList {
-  words: List<Word> = [],     // in the list's order, each once
-  left_out: List<Text> = [],  // entries that hold something other than letters
+  words: List<Word> = [],  // in the list's order, each once
+  left_out: Map<Text, Flaw> = Map(),
 }
 
 // Words are separated by spaces, commas or line ends. A line that begins with # is a comment.
 pub fn parse(text: Str) -> WordList {
   claim result.words.all_distinct(word => word)
 
-  var words = Set<Word>(), left_out = Set<Text>()
+  var words = Set<Word>(), left_out = Map<Text, Flaw>()
   for marked_line in unicode.split_where(text, c => is_line_end(c)) {
     // Where files were joined, a byte-order mark may begin any line.
     line = marked_line.trim_prefix("\u{feff}")
     if unicode.trim(line).starts_with("#") { continue }
     for entry in unicode.split_where(line, c => c.is_space() or c == ',') {
       if entry.is_empty() { continue }
-      if word_of(entry) is some(word) { words.add(word) } else { left_out.add(entry) }
+      word = word_of(entry) catch flaw {
+        left_out[entry] = flaw
+        continue
+      }
+
+      words.add(word)
     }
   }
 
-  WordList { words: words.keys(), left_out: left_out.keys() }
+  WordList { words: words.keys(), left_out }
 }
 
 fn is_line_end(c: Char) -> Bool { c is '\n'..='\r' | '\u{85}' | '\u{2028}' | '\u{2029}' }
 
-// Returns none unless the entry is all letters. An accent that was typed after its letter is joined
-// to it first, so that É is the same letter however it was entered.
-pub fn word_of(entry: Str) -> Word? {
+// An accent that was typed after its letter is joined to it first, so that É is the same letter
+// however it was entered.
+pub fn word_of(entry: Str) -> Word {
   letters = unicode.nfc(entry).char_list()
-  if not letters.all(c => unicode.is_letter(c)) { return none }
-  Word.of(letters.map(c => capital(c)))
+  if not letters.all(c => is_visible_letter(c)) { fail Flaw.not_letters }
+  if letters.any(c => is_right_to_left(c)) { fail Flaw.right_to_left }
+  if letters.any(c => unicode.nfkc("{c}").char_count() > 1) { fail Flaw.ligature }
+  Word.of(letters.map(c => capital(c))) else fail Flaw.not_letters
+}
+
+fn is_visible_letter(c: Char) -> Bool {
+  unicode.is_letter(c) and not unicode.is_default_ignorable(c)
+}
+
+// These are the ranges that Unicode sets aside for such scripts.
+table is_right_to_left(c: Char) -> Bool {
+  '\u{590}'..='\u{8ff}'     => true
+  '\u{fb1d}'..='\u{fdff}'   => true
+  '\u{fe70}'..='\u{feff}'   => true
+  '\u{10800}'..='\u{10fff}' => true
+  '\u{1e800}'..='\u{1efff}' => true
+  else                      => false
 }
 
 // A letter stays small if its capital belongs to another letter, as with the dotless ı and I.

@@ -13,8 +13,12 @@ test "comments and a byte-order mark aren't words" {
 
 test "an entry that isn't all letters is left out whole" {
   list = parse("jack-o'-lantern 4th elf's sun. 4th")
-  expect list == WordList { left_out: ["jack-o'-lantern", "4th", "elf's", "sun."] }
+  expect list.words.is_empty() and list.left_out.all((_, flaw) => flaw == :not_letters)
+  expect list.left_out.keys() == ["jack-o'-lantern", "4th", "elf's", "sun."]
 }
+
+expect word_of("שלג") fails :right_to_left
+expect word_of("snow\u{fb02}ake") fails :ligature
 
 test "no spelling is bent" {
   expect words_in("noël noe\u{308}l noel") == ["NOËL", "NOEL"]
@@ -22,9 +26,8 @@ test "no spelling is bent" {
 }
 
 test "a word differs from its entry only in case" (entry: Text) {
-  if word_of(entry) is some(word) {
-    expect unicode.equals_no_case(text_of(word), unicode.nfc(entry))
-  }
+  word = word_of(entry) catch _ { return }
+  expect unicode.equals_no_case(text_of(word), unicode.nfc(entry))
 }
 
 table Entry | typed: Str         | shown: Str {
@@ -64,7 +67,7 @@ test "a drawn list loses no entry and gains none" (entries: List<(Gap, Entry)>, 
     }
   }
 
-  expect words_in(text) == shown and parse(text).left_out == left_out
+  expect words_in(text) == shown and parse(text).left_out.keys() == left_out
 }
 
 test "a comment ends where a word processor's line does" {
@@ -93,7 +96,7 @@ test "every letter is read the same in each of its cases" {
       unicode.fold_char(letter),
     ] {
       if other != letter and unicode.equals_no_case("{letter}", "{other}") {
-        expect word_of("{letter}") == word_of("{other}")
+        expect words_in("{letter}") == words_in("{other}")
       }
     }
   }
@@ -101,6 +104,8 @@ test "every letter is read the same in each of its cases" {
 
 // SASLprep has its own table of directions, and refuses a text that mixes the two.
 fn runs_leftward(letter: Char) -> Bool {
+  // These symbols of mathematics run from the left, but SASLprep first turns them into Hebrew.
+  if letter is '\u{2135}'..='\u{2138}' { return false }
   _ = saslprep.prepare_query("a{letter}") catch e { return e is :bad_direction }
   unicode.script(letter) is :nko | :samaritan | :mandaic | :phoenician | :adlam | :hanifi_rohingya
 }
@@ -108,7 +113,7 @@ fn runs_leftward(letter: Char) -> Bool {
 test "every letter that's kept can be seen, is one letter, and is read from the left" {
   set_time_limit(120s)
   for typed in every_letter() {
-    word = word_of("{typed}") else continue
+    word = word_of("{typed}") catch _ { continue }
     expect not word.any(letter => runs_leftward(letter) or unicode.is_default_ignorable(letter))
     expect word.size == unicode.nfkc(text_of(word)).char_count()
   }
