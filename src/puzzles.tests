@@ -94,3 +94,8 @@ test "a sum of very long words is found" {
 test "a sum may use all ten digits" {
   expect found_in("donald gerald robert quiz", 2).has("DONALD + GERALD = ROBERT")
 }
+
+// The first word begins with a Latin c, which is on the same key as the Cyrillic one.
+test "a sum isn't a puzzle if two of its letters look the same" {
+  expect found_in("cнег снега", 2) == []
+}
