@@ -1,6 +1,7 @@
 // Searches a word list for the sums that have exactly one solution.
 import parallel
 import ./ciphers { has_one_solution }
+import ./looks { look_of }
 import ./solutions
 import ./sums { Digit, Sum, all_differ, max_addends }
 import ./words { Word }
@@ -15,6 +16,9 @@ pub type Puzzle { pub readonly sum: Sum, pub readonly answer: List<Digit> }
   claim every digits: List<Digit> {
     if @sum.is_solved_by(digits) { digits == @answer }
   }
+
+  // A reader can tell its letters apart.
+  claim @sum.letters.all_distinct(letter => look_of(letter))
 
 pub fn Puzzle.of(sum: Sum) -> Puzzle? {
   // A sum is only discarded if each solution that it has, if any, has a rival.

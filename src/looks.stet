@@ -1,0 +1,29 @@
+// Which different letters a reader couldn't tell apart.
+import unicode
+
+// The capitals in each group are drawn alike. Most groups are Latin, then Greek, then Cyrillic.
+const twins: List<Text> = "AΑА BΒВ CС EΕЕ HΗН IΙІӀ JͿЈ KΚК MΜМ NΝ OΟО PΡР QԚ SЅ TΤТ WԜ XΧХ YΥҮ ZΖ ÆӔ ÐĐƉ ƏӘ ƟΘӨ ΓГ ΠП ΦФ".words()
+  .map(group => "{group}")
+
+// Letters look the same if this is the same for both. It sees through wide and styled forms, and
+// keeps accents, so Ё looks like Ë and not like E.
+pub fn look_of(letter: Char) -> Text {
+  parts = unicode.nfkd("{letter}").char_list().map(part => "{part}")
+  parts.map(part => twins.first_where(group => group.contains(part)) else part).join("")
+}
+
+fn looks_in(text: Str) -> Int { Set.of(text.char_list().map(letter => look_of(letter))).size }
+
+test "twins look the same, with the same accent too" {
+  expect looks_in(each("H\u{397}\u{41d}\u{ff28}", "C\u{421}", "Ë\u{401}", "\u{3a0}\u{41f}")) == 1
+}
+
+test "the letters of one language all look different" {
+  alphabet = each(
+    "ABCDEFGHIJKLMNOPQRSTUVWXYZÀÂÄÅÆÇÉÈÊËÐÍÎÏİıŁÑÓÔÖØŒßÞÙÛÜŸ",
+    "ΑΆΒΓΔΕΈΖΗΉΘΙΊΪΚΛΜΝΞΟΌΠΡΣΤΥΎΫΦΧΨΩΏ",
+    "АБВГҐДЕЁЄЖЗЅИІЇЙЈКЛМНОӨПРСТУҮФХЦЧШЩЪЫЬЭЮЯ",
+  )
+
+  expect looks_in(alphabet) == alphabet.char_count()
+}
