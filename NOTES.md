@@ -7,7 +7,7 @@
 - Should Hebrew, Arabic and other words that run from right to left make puzzles? They're reported and left out. To use them, their last letter would have to be the leading digit, and the key would need another layout.
 
 ## Rules that must always hold
-1. Every sum on the page has exactly one solution, in which different letters are different digits and no word begins with zero.
+1. Every sum on the page has exactly one solution, in which different letters are different digits and no word begins with zero. Different letters look different.
 2. Every word on the page is a word from my list, spelled as I spelled it.
 3. A puzzle graded easy needs no trial and error, and one that needs less trial is never put after one that needs more.
 4. Each line of the key follows from the lines before it, and the key ends at the solution.
@@ -17,6 +17,7 @@
 ## Other rules
 - Words are shown in capitals, and entries that differ only in case are one word. É and E are different letters. A letter with no usual capital of its own, such as ß or ı, is shown small.
 - A word with an accent or a mark that Unicode can't join to its letter is left out.
+- A sum with two letters that look the same, such as a Latin and a Cyrillic C, is dropped without a message, and isn't counted as found. Its words can still be in other sums.
 - A phrase such as "new year" is two words.
 - Longer addends go on top, and another order of the same addends isn't another sum.
 - Every wrong case counts as a trial, even inside another trial, but the last case left doesn't. The solver looks one guess ahead to keep the count low, so it isn't always the least possible.

@@ -1,5 +1,6 @@
 // What makes a sum of words good, said of the words themselves. Unlike a Sum, they may be of any
 // lengths and have any number of letters, so claims can speak of sums that the search never builds.
+import ./looks { look_of }
 import ./sums { Digit, Spelling, Sum, all_differ, appears_in }
 import ./words { Word }
 
@@ -62,4 +63,20 @@ pub spec fn solutions_agree(addends: [Word], total: Word) -> Bool {
 
 pub spec fn has_one_solution(addends: [Word], total: Word) -> Bool {
   has_solution(addends, total) and solutions_agree(addends, total)
+}
+
+// No two different letters look the same, as a Latin and a Cyrillic H do.
+pub spec fn is_legible(addends: [Word], total: Word) -> Bool {
+  opaque
+  every a: Char {
+    every b: Char {
+      if a != b and appears_in(a, addends, total) and appears_in(b, addends, total) {
+        look_of(a) != look_of(b)
+      }
+    }
+  }
+}
+
+pub spec fn is_puzzle(addends: [Word], total: Word) -> Bool {
+  has_one_solution(addends, total) and is_legible(addends, total)
 }

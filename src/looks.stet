@@ -12,6 +12,22 @@ pub fn look_of(letter: Char) -> Text {
   parts.map(part => twins.first_where(group => group.contains(part)) else part).join("")
 }
 
+pub fn can_tell_apart(letters: [Char]) -> Bool {
+  claim result == letters.all_distinct(letter => look_of(letter))
+
+  var seen = List<Text>()
+  for at, letter in letters {
+    invariant seen == letters[..at].map(each => look_of(each))
+    invariant letters[..at].all_distinct(each => look_of(each))
+
+    look = look_of(letter)
+    if seen.has(look) { return false }
+    seen.push(look)
+  }
+
+  true
+}
+
 fn looks_in(text: Str) -> Int { Set.of(text.char_list().map(letter => look_of(letter))).size }
 
 test "twins look the same, with the same accent too" {

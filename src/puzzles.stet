@@ -1,6 +1,6 @@
 // Searches a word list for the sums that have exactly one solution.
 import parallel
-import ./ciphers { has_one_solution }
+import ./ciphers { is_puzzle }
 import ./looks { look_of }
 import ./solutions
 import ./sums { Digit, Sum, all_differ, max_addends }
@@ -21,8 +21,8 @@ pub type Puzzle { pub readonly sum: Sum, pub readonly answer: List<Digit> }
   claim @sum.letters.all_distinct(letter => look_of(letter))
 
 pub fn Puzzle.of(sum: Sum) -> Puzzle? {
-  // A sum is only discarded if each solution that it has, if any, has a rival.
-  claim if result is none {
+  // A legible sum is only discarded if each solution that it has, if any, has a rival.
+  claim if result is none and sum.letters.all_distinct(letter => look_of(letter)) {
     every digits: List<Digit> {
       if sum.is_solved_by(digits) {
         any rival: List<Digit> { rival != digits and sum.is_solved_by(rival) }
@@ -32,8 +32,8 @@ pub fn Puzzle.of(sum: Sum) -> Puzzle? {
 
   claim if result is some(puzzle) { puzzle.sum == sum }
 
-  // It's kept exactly when its words have one solution.
-  claim (result is not none) == has_one_solution(sum.addend_words(), sum.total_word())
+  // It's kept exactly when its words have one solution, and its letters all look different.
+  claim (result is not none) == is_puzzle(sum.addend_words(), sum.total_word())
 
   match solutions.find(sum) {
     :impossible => {
@@ -46,7 +46,8 @@ pub fn Puzzle.of(sum: Sum) -> Puzzle? {
     }
     :one(answer) => {
       proof ciphers.only_answer(sum, answer)
-      Puzzle { sum, answer }
+      proof ciphers.same_looks(sum)
+      if looks.can_tell_apart(sum.letters) { Puzzle { sum, answer } } else { none }
     }
   }
 }
@@ -65,9 +66,7 @@ pub spec fn is_choice(addends: [Word], list: [Word], most_addends: Int) -> Bool 
 pub data WordSum { addends: List<Word>, total: Word }
 
 pub spec fn WordSum.is_good_for(self, list: [Word], most_addends: Int) -> Bool {
-  list.has(@total)
-    and is_choice(@addends, list, most_addends)
-    and has_one_solution(@addends, @total)
+  list.has(@total) and is_choice(@addends, list, most_addends) and is_puzzle(@addends, @total)
 }
 
 // Another order of the same addends isn't another sum.

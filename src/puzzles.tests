@@ -98,4 +98,6 @@ test "a sum may use all ten digits" {
 // The first word begins with a Latin c, which is on the same key as the Cyrillic one.
 test "a sum isn't a puzzle if two of its letters look the same" {
   expect found_in("cнег снега", 2) == []
+  expect found_in("xнег снега", 2) == ["XНЕГ + XНЕГ = СНЕГА"]
+  expect found_in("cнег снега send more money", 2).has("SEND + MORE = MONEY")
 }

@@ -88,3 +88,10 @@ pub proof fn two_answers(sum: Sum, first: List<Digit>, second: List<Digit>) {
   solution_as_cipher(sum, second)
   same_letters(sum)
 }
+
+pub proof fn same_looks(sum: Sum) {
+  claim is_legible(sum.addend_words(), sum.total_word())
+    == sum.letters.all_distinct(letter => look_of(letter))
+
+  same_letters(sum)
+}

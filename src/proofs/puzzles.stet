@@ -34,7 +34,7 @@ spec fn Plan.yields(self, candidates: [Word], sum: WordSum) -> Int {
   Int(
     sum.total == @total
       and 2 <= sum.addends.size <= @most_addends
-      and has_one_solution(sum.addends, sum.total)
+      and is_puzzle(sum.addends, sum.total)
       and leads_to(@addends, candidates, sum.addends)
   )
 }
@@ -58,7 +58,7 @@ spec fn share(total: Word, list: [Word], most_addends: Int, sum: WordSum) -> Int
   Int(
     sum.total == total
       and is_choice(sum.addends, list, most_addends)
-      and has_one_solution(sum.addends, sum.total)
+      and is_puzzle(sum.addends, sum.total)
   )
 }
 
@@ -107,11 +107,11 @@ proof fn one_order_is_enough(plan: Plan) {
     plan.yields([], sum) == Int(
       sum.total == plan.total
         and is_permutation(plan.addends, sum.addends)
-        and has_one_solution(plan.addends, plan.total)
+        and is_puzzle(plan.addends, plan.total)
     )
   } by {
     if is_permutation(plan.addends, sum.addends) {
-      if has_one_solution(plan.addends, plan.total) {
+      if is_puzzle(plan.addends, plan.total) {
         ciphers.order_is_ignored(plan.addends, sum.addends, plan.total)
       }
     }

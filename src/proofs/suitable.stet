@@ -80,8 +80,8 @@ pub proof fn too_many_letters(addends: [Word], total: Word, letters: [Char]) {
 }
 
 pub proof fn order_is_ignored(addends: [Word], reordered: [Word], total: Word) {
-  require is_permutation(reordered, addends), has_one_solution(addends, total)
-  claim has_one_solution(reordered, total)
+  require is_permutation(reordered, addends), is_puzzle(addends, total)
+  claim is_puzzle(reordered, total)
 
   prove every letter: Char {
     appears_in(letter, addends, total) == appears_in(letter, reordered, total)
