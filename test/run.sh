@@ -33,6 +33,12 @@ expect_exit 1 "$PROGRAM" barren --out none.svg
 expect_text err 'yields no puzzle'
 test ! -e none.svg
 
+# Two entries of a million letters, which agree until their last column.
+run=$(head -c 1000000 /dev/zero | tr '\0' a)
+printf '%sb %sc d send more money' "$run" "$run" > long
+expect_exit 0 "$PROGRAM" long --format text
+expect_text out 'SEND + MORE = MONEY'
+
 expect_exit 2 "$PROGRAM" missing
 expect_text err 'no such file or folder'
 
