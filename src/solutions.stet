@@ -49,6 +49,10 @@ pub spec fn carry_into(sum: Sum, digits: [Digit], place: Int) -> Digit {
 // checked, and have to carry `carry` out.
 fn search(sum: Sum, edit chosen: List<Digit>, width: Size, carry: Digit) -> Solutions {
   proved require is_on_track(sum, chosen, width, carry)
+
+  // It goes one call deeper for each letter, and not for each column.
+  decreases sum.letters.size - chosen.size
+  claim terminates
   claim chosen == old chosen
   claim is_found(sum, chosen, result)
   claim every digits: List<Digit> {
