@@ -45,10 +45,10 @@ pub spec fn carry_into(sum: Sum, digits: [Digit], place: Int) -> Digit {
   max(0, min(owed(sum, digits, place), 9))
 }
 
-// `chosen` has the digits of the first few letters. The rightmost `width` columns are still to be
-// checked, and have to carry `carry` out.
-fn search(sum: Sum, edit chosen: List<Digit>, width: Size, carry: Digit) -> Solutions {
-  proved require is_on_track(sum, chosen, width, carry)
+// `chosen` has the digits of the first few letters. The rightmost `unchecked` columns are still to
+// be checked, and have to carry `carry_out` out.
+fn search(sum: Sum, edit chosen: List<Digit>, unchecked: Size, carry_out: Digit) -> Solutions {
+  proved require is_on_track(sum, chosen, unchecked, carry_out)
 
   // It goes one call deeper for each letter, and not for each column.
   decreases sum.letters.size - chosen.size
@@ -59,12 +59,21 @@ fn search(sum: Sum, edit chosen: List<Digit>, width: Size, carry: Digit) -> Solu
     if completes(sum, chosen, digits) { allows(result, digits) }
   }
 
-  column = if width > 0 { shortfall(sum, chosen, width - 1) } else { none }
-  if column is some(short) and short.per_next == 0 {
+  // Check the columns that the chosen digits settle, up to the first that they don't.
+  var width: Size = unchecked, carry: Digit = carry_out, column: Shortfall? = none
+  while width > 0 {
+    invariant is_on_track(sum, chosen, width, carry) and column is none
+
+    short = shortfall(sum, chosen, width - 1) else break
+    if short.per_next != 0 {
+      column = short
+      break
+    }
+
     carry_in = 10 * carry + short.known
     proof next_column(sum, chosen, width - 1, carry, short.known)
     if not 0 <= carry_in < sum.addends.size { return :impossible }
-    return search(sum, edit chosen, width - 1, carry_in)
+    (width, carry) = (width - 1, carry_in)
   }
 
   if chosen.size == sum.letters.size {
