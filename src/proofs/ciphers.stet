@@ -92,6 +92,4 @@ pub proof fn two_answers(sum: Sum, first: List<Digit>, second: List<Digit>) {
 pub proof fn same_looks(sum: Sum) {
   claim is_legible(sum.addend_words(), sum.total_word())
     == sum.letters.all_distinct(letter => look_of(letter))
-
-  same_letters(sum)
 }
