@@ -5,6 +5,8 @@
 - Should a page have the easiest sums, or a mix? It has a mix, unless `--grade` is given.
 - May a word be added twice? It may, as in the well-known FORTY + TEN + TEN = SIXTY.
 - Should Hebrew, Arabic and other words that run from right to left make puzzles? They're reported and left out. To use them, their last letter would have to be the leading digit, and the key would need another layout.
+- Should capitals follow the list's language? They follow none, so the Turkish "ilkbahar" is shown as ILKBAHAR and not İLKBAHAR, and "kış" as KıŞ. A list that's typed in capitals keeps its İ and I. The alternative is a `--language` option.
+- Should a # after a word begin a comment? It doesn't, so in "holly # for December" the # is reported and left out, and FOR and DECEMBER are words of the list.
 
 ## Rules that must always hold
 1. Every sum on the page has exactly one solution, in which different letters are different digits and no word begins with zero. Different letters look different.
