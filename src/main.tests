@@ -107,3 +107,54 @@ test "a list that can't be read is refused" with scenarios {
       == CommandResult { exit_code: 2, stderr: "wordsums: the word list isn't UTF-8 text\n" }
   })
 }
+
+test "a note beside a word makes no sum" with scenarios {
+  with_tool(() => {
+    result = run_command("--format text", input: "thaw hat  # not north, we had it last year\n")
+    expect result == CommandResult {
+      exit_code: 1,
+      stderr: """
+        wordsums: 2 words, 1 sum tried, 0 with exactly one solution (0 easy, 0 medium, 0 hard)
+        wordsums: this list yields no puzzle. {advice}
+
+        """,
+    }
+  })
+}
+
+test "the words before a note are used, and so are those on the next line" with scenarios {
+  with_tool(() => {
+    (noted, bare, sum) = each(
+      (
+        "# Winter\nthaw hat  # not last, we had it before\nnorth\t#cold\n",
+        "thaw hat north",
+        "THAW + HAT = NORTH is 9647 + 649 = 10296",
+      ),
+      (
+        "ice,#thaw hat north\r\nski ## send, more, money\r\nskis # no line end",
+        "ice ski skis",
+        "ICE + SKI = SKIS is 982 + 109 = 1091",
+      ),
+    )
+
+    write_file("noted", noted)
+    result = run_command("noted --format text")
+    expect result == run_command("--format text", input: bare) and result.stdout.contains(sum)
+  })
+}
+
+test "a # inside an entry or at its end begins no comment" with scenarios {
+  with_tool(() => {
+    expect run_command("--format text", input: "send no#1 more C# money\n") == CommandResult {
+      stdout: run_command("list --format text").stdout,
+      stderr: """
+        wordsums: left out "no#1", which isn't all letters
+        wordsums: left out "C#", which isn't all letters
+        {found_one}
+        """,
+    }
+
+    result = run_command("--format text", input: "ice ski skis#2\n")
+    expect result.exit_code == 1 and result.stdout == "" and result.stderr.contains("skis#2")
+  })
+}

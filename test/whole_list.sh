@@ -5,6 +5,10 @@ set -eu
 list=$(dirname "$0")/../lists/winter.txt
 "$PROGRAM" "$list" --format text --count 1000 > page
 
+# A note beside one of its words changes nothing.
+{ cat "$list"; echo 'sledge # not easter, that is for spring'; } > noted
+"$PROGRAM" noted --format text --count 1000 | cmp - page
+
 awk '
   function reject(why) { print why ": " $0; failed = 1; exit }
 
