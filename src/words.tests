@@ -38,6 +38,7 @@ table Entry | typed: Str         | shown: Str {
   accent    | "noe\u{308}l"      | "NOËL"
   hyphen    | "ice-cap"          | ""
   hash      | "no#1"             | ""
+  sharp     | "C#"               | ""
 }
 
 table Gap | typed: Str {
@@ -48,6 +49,8 @@ table Gap | typed: Str {
   comment | "\n # sun, sea\r"
   joined  | "\n\u{feff}"
   heading | "\r\u{feff}# sun, sea\n"
+  note    | " # sun, 4th\r"
+  tight   | ",#sun #sea\n"
 }
 
 // The line ends that Unicode lists.
@@ -68,6 +71,39 @@ test "a drawn list loses no entry and gains none" (entries: List<(Gap, Entry)>, 
   }
 
   expect words_in(text) == shown and parse(text).left_out.keys() == left_out
+}
+
+// A comma, and the spaces that Unicode lists.
+const separators: List<Char> = (
+  ", \t\u{a0}\u{1680}\u{2000}\u{2001}\u{2002}\u{2003}\u{2004}\u{2005}\u{2006}\u{2007}\u{2008}"
+    + "\u{2009}\u{200a}\u{202f}\u{205f}\u{3000}"
+).char_list()
+
+test "a # begins a comment after any separator, and the comment stops at any line end" {
+  (separator, end) = (each(separators), line_end(LineEnd(each(0..7))))
+  text = "snow{separator}#sun{separator}4th{end}C#{separator}ice{separator}#"
+  expect words_in(text) == ["SNOW", "ICE"] and parse(text).left_out.keys() == ["C#"]
+}
+
+fn on_one_line(text: Str) -> Text {
+  var line = copy text
+  for which in 0..7 { line = line.replace("{line_end(which)}", " ") }
+  line
+}
+
+// The notes have entries in them too, since drawn text seldom has a word.
+test "whatever is written in a note, on any line of any list, changes nothing" (
+  lines: List<(Text, List<(Gap, Entry)>, Text)>,
+  end: LineEnd,
+) {
+  var bare = "", noted = ""
+  for (line, entries, more) in lines {
+    note = entries.map(((gap, entry)) => gap.typed + entry.typed).join("") + more
+    bare.add("{line}{line_end(end)}")
+    noted.add("{line} #{on_one_line(note)}{line_end(end)}")
+  }
+
+  expect parse(noted) == parse(bare)
 }
 
 test "a comment ends where a word processor's line does" {
