@@ -6,7 +6,6 @@
 - May a word be added twice? It may, as in the well-known FORTY + TEN + TEN = SIXTY.
 - Should Hebrew, Arabic and other words that run from right to left make puzzles? They're reported and left out. To use them, their last letter would have to be the leading digit, and the key would need another layout.
 - Should capitals follow the list's language? They follow none, so the Turkish "ilkbahar" is shown as ILKBAHAR and not İLKBAHAR, and "kış" as KıŞ. A list that's typed in capitals keeps its İ and I. The alternative is a `--language` option.
-- Should a # after a word begin a comment? It doesn't, so in "holly # for December" the # is reported and left out, and FOR and DECEMBER are words of the list.
 
 ## Rules that must always hold
 1. Every sum on the page has exactly one solution, in which different letters are different digits and no word begins with zero. Different letters look different.
@@ -15,6 +14,7 @@
 4. Each line of the key follows from the lines before it, and the key ends at the solution.
 5. No good sum is overlooked. If the program says that my list yields nothing, that's true, and it makes no page.
 6. A page is never empty, has no sum twice, and shows no grade but the one that I asked for.
+7. Nothing that I write in a comment changes the page.
 
 ## Other rules
 - Words are shown in capitals, and entries that differ only in case are one word. É and E are different letters. A letter with no usual capital of its own, such as ß or ı, is shown small.

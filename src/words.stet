@@ -16,7 +16,8 @@ pub data WordList {
   left_out: Map<Text, Flaw> = Map(),
 }
 
-// Words are separated by spaces, commas or line ends. A line that begins with # is a comment.
+// Words are separated by spaces, commas or line ends. A # that begins an entry begins a comment,
+// which runs to the end of its line.
 pub fn parse(text: Str) -> WordList {
   claim result.words.all_distinct(word => word)
 
@@ -24,8 +25,8 @@ pub fn parse(text: Str) -> WordList {
   for marked_line in unicode.split_where(text, c => is_line_end(c)) {
     // Where files were joined, a byte-order mark may begin any line.
     line = marked_line.trim_prefix("\u{feff}")
-    if unicode.trim(line).starts_with("#") { continue }
     for entry in unicode.split_where(line, c => c.is_space() or c == ',') {
+      if entry.starts_with("#") { break }
       if entry.is_empty() { continue }
       word = word_of(entry) catch flaw {
         left_out[entry] = flaw
