@@ -15,6 +15,7 @@
 5. No good sum is overlooked. If the program says that my list yields nothing, that's true, and it makes no page.
 6. A page is never empty, has no sum twice, and shows no grade but the one that I asked for.
 7. Nothing that I write in a comment changes the page.
+8. No line of the key is cut off at the edge of the page.
 
 ## Other rules
 - Words are shown in capitals, and entries that differ only in case are one word. É and E are different letters. A letter with no usual capital of its own, such as ß or ı, is shown small.

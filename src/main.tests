@@ -1,5 +1,6 @@
 // These tests run the real main on a simulated machine.
 import server/scenarios { CommandResult, read_file, run_command, write_file }
+import ./measures
 
 fn with_tool(scene: fn()) {
   scenarios.run(main, autostart: false, files: [("list", "send\nmore\nmoney\n")], scene)
@@ -156,5 +157,13 @@ test "a # inside an entry or at its end begins no comment" with scenarios {
 
     result = run_command("--format text", input: "ice ski skis#2\n")
     expect result.exit_code == 1 and result.stdout == "" and result.stderr.contains("skis#2")
+  })
+}
+
+test "every line of a saved page's key ends within the page" with scenarios {
+  with_tool(() => {
+    result = run_command("--addends 3 --count 1 --out page.svg", input: "forty ten sixty\n")
+    expect result.exit_code == 0 and result.stdout == ""
+    measures.expect_all_whole(read_file("page.svg") else panic("the page was saved"))
   })
 }

@@ -1,15 +1,9 @@
 import random
-import ./samples { Width, drawn_puzzle, puzzle_of }
+import ./measures { attribute, bold_tag, expect_all_whole, spans }
+import ./samples { Width, drawn_puzzle, puzzle_of, winter_puzzles }
 
 // `strong` is the end of the text, if that's in bold.
 type Label { x: F64, y: F64, text: Text, strong: Text }
-
-const bold_tag = "<tspan font-weight='bold'>"
-
-fn attribute(tag: Str, name: Str) -> F64 {
-  rest = tag.cut_text(" {name}=\"").1 else panic("no such attribute")
-  rest.cut('"').0.to_float() else panic("not a number")
-}
 
 fn labels(page: Str) -> List<Label> {
   page.split_text("<text").list()[1..].map(element => {
@@ -39,14 +33,32 @@ test "a sum's letters line up in columns" {
   expect ["S", "E", "N", "D"].map(top => column_below(all, top)) == ["SMO", "EON", "NRE", "DEY"]
 }
 
+// Only a heading may reach into the margins, since it's measured in a font that's unusually wide.
+fn expect_fits(page: Str) {
+  expect_all_whole(page)
+  for span in spans(page) {
+    expect span.is_heading or (margin <= span.left and span.right <= page_width - margin)
+  }
+}
+
 test "everything is on the page, however many sums there are and however long" {
   long = "{"a".repeat(40)} b b{"c".repeat(40)}"
   key = Key(puzzle_of(each("forty ten ten sixty", "donald gerald robert", long)))
-  page = render("", List.filled(each(1..=5), key))
+  page = render("Sums", List.filled(each(1..=5), key))
   height = attribute(page, "height")
   for label in labels(page) {
     expect margin <= label.x <= page_width - margin and margin <= label.y <= height - margin
   }
+
+  expect_fits(page)
+}
+
+test "each line of a key ends within the page, in wide letters too and deep inside trials" {
+  set_time_limit(120s)
+  wide = ["щжшюœщ нмиюœщ ижøмиδ", "wmoqgw hdnqgw nmudnb"].map(text => puzzle_of(text))
+  all = (winter_puzzles() + wide).map(puzzle => Key(puzzle))
+  expect all.any(key => wording.lines(key).any(line => line.depth >= 3))
+  expect_fits(render("Sums", all))
 }
 
 test "the answer is drawn between its carries and its columns' numbers" {
@@ -175,6 +187,7 @@ fn continued(text: Str, more: Str) -> Text { "{text} {more}".replace("\u{a0}", "
 
 fn expect_read_back(all: [Key]) {
   page = render("Sums", all)
+  expect_fits(page)
   drawn = labels(page)
   [cutting_line] = tags(page, "line", "\"6 5\"") else panic("a page has one cutting line")
   cut = attribute(cutting_line, "y1")
