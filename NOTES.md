@@ -1,6 +1,7 @@
 # Notes
 
 ## Open questions
+- Should a title allow more room for the widest letters? A long one made almost wholly of Ш, Щ or Ю still loses its ends, as 40 of Щ do. Allowing for them would change pages that fit today, so it's left as it is.
 - Where does reasoning end and trial begin? The spec doesn't say. Here, reasoning is working through one column, or two nearby ones in which two letters cancel, with at most three letters still unknown. So is crossing off digits that one or two letters have used up, and placing a digit that only one of ten letters can take. Anything more is a trial. That makes SEND + MORE = MONEY easy.
 - Should a page have the easiest sums, or a mix? It has a mix, unless `--grade` is given.
 - May a word be added twice? It may, as in the well-known FORTY + TEN + TEN = SIXTY.
@@ -27,6 +28,6 @@
 - Among sums with equal trials, those of different words come first, and then those with fewer steps.
 - The grades take turns to fill the page. Each offers its best-ranked sums first, but holds back any that shares a word with one that it has already offered.
 - If there are fewer sums than `--count`, the page has them all. No other grade stands in for the one asked for.
-- The page is as wide as A4, and as long as its key needs.
+- The page is as wide as A4, and as long as its key needs. A long title stays on one line, and is made smaller to fit.
 - A count of the sums tried and found goes to standard error.
 - The page is never saved over the word list, whether that's named or redirected with `<`. The program can't tell which file a pipe's words came from.

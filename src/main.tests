@@ -167,3 +167,14 @@ test "every line of a saved page's key ends within the page" with scenarios {
     measures.expect_all_whole(read_file("page.svg") else panic("the page was saved"))
   })
 }
+
+test "the whole of a long title is within the saved page" with scenarios {
+  with_tool(() => {
+    title = "The Little Snoring Parish Newsletter: Winter Sums for All the Family"
+    result = run_command("--title '{title}' --out page.svg", input: "send more money\n")
+    expect result.exit_code == 0 and result.stdout == ""
+    page = read_file("page.svg") else panic("the page was saved")
+    measures.expect_all_whole(page)
+    expect measures.spans(page)[0].text == title
+  })
+}

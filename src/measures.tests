@@ -10,7 +10,7 @@ fn widths_in(thousandths: Str) -> Map<Char, F64> {
   Map.of_pairs(List.filled_by(measured.size, at => (measured[at], all[at] / 1000.0)))
 }
 
-// Liberation Sans, whose widths are Arial's. It has no subscripts, so those are from DejaVu Sans.
+// Liberation Sans, whose widths are Arial's. Liberation has no subscripts, so those are DejaVu's.
 const sans = widths_in("""
   278 278 355 556 556 889 667 191 333 333 389 584 278 333 278 278 556 556 556 556 556 556 556 556
   556 556 278 278 584 584 584 556 1015 667 667 722 722 667 611 778 722 278 500 667 556 833 722 778
@@ -29,14 +29,14 @@ const bold_sans = widths_in("""
   1019 1031 278
   """)
 
-// DejaVu Serif Bold, a wide font that a viewer without Georgia may fall back on.
+// Liberation Serif Bold, which the page names for a viewer without Georgia.
 const bold_serif = widths_in("""
-  348 439 521 838 696 950 903 306 473 473 523 838 348 415 348 365 696 696 696 696 696 696 696 696
-  696 696 369 369 838 838 838 586 1000 776 845 796 867 762 710 854 945 468 473 869 703 1107 914 871
-  752 871 831 722 744 872 776 1123 776 714 730 473 365 473 838 500 500 648 699 609 699 636 430 699
-  727 380 362 693 380 1058 727 667 699 699 527 563 462 727 581 861 596 581 568 643 364 643 838 348
-  838 838 500 438 438 438 438 438 438 438 438 438 438 760 762 871 1180 776 1312 945 1107 945 1268
-  1293 1287 380
+  250 333 555 500 500 1000 833 278 333 333 500 570 250 333 250 278 500 500 500 500 500 500 500 500
+  500 500 333 333 570 570 570 500 930 722 667 722 722 667 611 778 778 389 500 778 667 944 722 778
+  611 778 722 556 667 722 722 1000 722 722 667 333 278 333 581 500 333 500 556 444 556 444 333 500
+  556 278 333 556 278 833 556 500 556 556 444 389 333 556 500 722 500 500 444 394 220 394 520 250
+  570 570 500 438 438 438 438 438 438 438 438 438 438 556 667 778 1000 627 989 778 944 778 1098
+  1098 1126 278
   """)
 
 fn width_of(text: Str, font: Map<Char, F64>) -> F64 {
@@ -58,15 +58,15 @@ pub fn attribute(tag: Str, name: Str) -> F64 {
   quoted(tag, name).to_float() else panic("not a number")
 }
 
-pub data Span { text: Text, is_heading: Bool, size: F64, y: F64, left: F64, right: F64 }
+pub data Span { text: Text, size: F64, y: F64, left: F64, right: F64 }
 
 fn span_of(element: Str) -> Span {
   (tag, rest) = element.cut('>')
   inside = (rest else "").cut_text("</text>").0.replace("</tspan>", "").replace("&#39;", "'")
   (plain, strong) = inside.cut_text(bold_tag)
-  is_heading = not quoted(tag, "font-family").ends_with("sans-serif")
+  is_serif = not quoted(tag, "font-family").ends_with("sans-serif")
   is_bold = quoted(tag, "font-weight") == "bold"
-  font = if is_heading { bold_serif } else if is_bold { bold_sans } else { sans }
+  font = if is_serif { bold_serif } else if is_bold { bold_sans } else { sans }
   (x, size) = (attribute(tag, "x"), attribute(tag, "font-size"))
   width = size * (width_of(plain, font) + width_of(strong else "", bold_sans))
   (left, right) = match quoted(tag, "text-anchor") {
@@ -76,7 +76,7 @@ fn span_of(element: Str) -> Span {
     else => panic("no such anchor")
   }
 
-  Span { text: inside.replace(bold_tag, ""), is_heading, size, y: attribute(tag, "y"), left, right }
+  Span { text: inside.replace(bold_tag, ""), size, y: attribute(tag, "y"), left, right }
 }
 
 // From the top down, and then from left to right.

@@ -33,11 +33,11 @@ test "a sum's letters line up in columns" {
   expect ["S", "E", "N", "D"].map(top => column_below(all, top)) == ["SMO", "EON", "NRE", "DEY"]
 }
 
-// Only a heading may reach into the margins, since it's measured in a font that's unusually wide.
+// The margins are kept clear too, which leaves room for a viewer's font to be wider.
 fn expect_fits(page: Str) {
   expect_all_whole(page)
   for span in spans(page) {
-    expect span.is_heading or (margin <= span.left and span.right <= page_width - margin)
+    expect margin <= span.left and span.right <= page_width - margin
   }
 }
 
@@ -59,6 +59,37 @@ test "each line of a key ends within the page, in wide letters too and deep insi
   all = (winter_puzzles() + wide).map(puzzle => Key(puzzle))
   expect all.any(key => wording.lines(key).any(line => line.depth >= 3))
   expect_fits(render("Sums", all))
+}
+
+table TitleWord | typed: Str {
+  usual         | "Newsletter:"
+  narrow        | "little"
+  thin          | "Brrr"
+  wide          | "mammoth"
+  widest        | "WWW"
+  capitals      | "SNOWBOUND"
+  number        | "2027"
+  short         | "It's"
+  cyrillic      | "ШИНИ"
+}
+
+// A title is drawn whole, and is made smaller only if it then fills over half of the page's width.
+fn expect_title_fits(title: Str) {
+  page = render(title, [Key(puzzle_of("aa b bcc"))])
+  expect_fits(page)
+  drawn = spans(page)[0]
+  expect drawn.text == title
+  expect drawn.size == 36.0 or (drawn.size < 36.0 and drawn.right - drawn.left > page_width / 2.0)
+}
+
+test "a title of any length is within the page, whether its letters are narrow or wide" {
+  expect_title_fits(
+    List.filled(each(1, 2, 3, 4, 6, 9, 15, 40), each(TitleWord.all).typed).join(" ")
+  )
+}
+
+test "so is a drawn title" (first: TitleWord, rest: List<TitleWord>) {
+  expect_title_fits(([first] + rest).map(word => word.typed).join(" "))
 }
 
 test "the answer is drawn between its carries and its columns' numbers" {
