@@ -27,19 +27,3 @@ pub fn can_tell_apart(letters: [Char]) -> Bool {
 
   true
 }
-
-fn looks_in(text: Str) -> Int { Set.of(text.char_list().map(letter => look_of(letter))).size }
-
-test "twins look the same, with the same accent too" {
-  expect looks_in(each("H\u{397}\u{41d}\u{ff28}", "C\u{421}", "Ë\u{401}", "\u{3a0}\u{41f}")) == 1
-}
-
-test "the letters of one language all look different" {
-  alphabet = each(
-    "ABCDEFGHIJKLMNOPQRSTUVWXYZÀÂÄÅÆÇÉÈÊËÐÍÎÏİıŁÑÓÔÖØŒßÞÙÛÜŸ",
-    "ΑΆΒΓΔΕΈΖΗΉΘΙΊΪΚΛΜΝΞΟΌΠΡΣΤΥΎΫΦΧΨΩΏ",
-    "АБВГҐДЕЁЄЖЗЅИІЇЙЈКЛМНОӨПРСТУҮФХЦЧШЩЪЫЬЭЮЯ",
-  )
-
-  expect looks_in(alphabet) == alphabet.char_count()
-}

@@ -178,3 +178,10 @@ test "the whole of a long title is within the saved page" with scenarios {
     expect measures.spans(page)[0].text == title
   })
 }
+
+test "a sum with both a Latin and a Cyrillic O isn't a puzzle" with scenarios {
+  with_tool(() => {
+    result = run_command("--format text", input: "chill log n\u{43e}rth\n")
+    expect result.exit_code == 1 and result.stdout == "" and result.stderr.contains("yields")
+  })
+}
