@@ -2,11 +2,7 @@
 
 ## Open questions
 - Should a title allow more room for the widest letters? A long one made almost wholly of Ш, Щ or Ю still loses its ends, as 40 of Щ do. Allowing for them would change pages that fit today, so it's left as it is.
-- Where does reasoning end and trial begin? The spec doesn't say. Here, reasoning is working through one column, or two nearby ones in which two letters cancel, with at most three letters still unknown. So is crossing off digits that one or two letters have used up, and placing a digit that only one of ten letters can take. Anything more is a trial. That makes SEND + MORE = MONEY easy.
-- Should a page have the easiest sums, or a mix? It has a mix, unless `--grade` is given.
-- May a word be added twice? It may, as in the well-known FORTY + TEN + TEN = SIXTY.
-- Should Hebrew, Arabic and other words that run from right to left make puzzles? They're reported and left out. To use them, their last letter would have to be the leading digit, and the key would need another layout.
-- Should capitals follow the list's language? They follow none, so the Turkish "ilkbahar" is shown as ILKBAHAR and not İLKBAHAR, and "kış" as KıŞ. A list that's typed in capitals keeps its İ and I. The alternative is a `--language` option.
+- Should a comment be let off being UTF-8? A list that's saved in another encoding is refused whole, even if its only such character is in a comment.
 
 ## Rules that must always hold
 1. Every sum on the page has exactly one solution, in which different letters are different digits and no word begins with zero. Different letters look different.
@@ -19,6 +15,11 @@
 8. No line of the key is cut off at the edge of the page.
 
 ## Other rules
+- Reasoning is working through one column, or two nearby ones in which two letters cancel, with at most three letters still unknown. So is crossing off digits that one or two letters have used up, and placing a digit that only one of ten letters can take. Anything more is a trial. That makes SEND + MORE = MONEY easy.
+- A page mixes the grades, unless I ask for one with `--grade`.
+- A word may be added more than once, as in FORTY + TEN + TEN = SIXTY.
+- Words written from right to left, as Hebrew and Arabic are, are reported and left out.
+- Capitals follow no language, so the Turkish "ilkbahar" is shown as ILKBAHAR, and "kış" as KıŞ. A list that's typed in capitals keeps its İ and I.
 - Words are shown in capitals, and entries that differ only in case are one word. É and E are different letters. A letter with no usual capital of its own, such as ß or ı, is shown small.
 - A word with an accent or a mark that Unicode can't join to its letter is left out.
 - A sum with two letters that look the same, such as a Latin and a Cyrillic C, is dropped without a message, and isn't counted as found. Its words can still be in other sums.
