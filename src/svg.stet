@@ -22,6 +22,7 @@ pub type Anchor = start | middle | end
 
 pub data Style {
   size: F64,
+  size_places: Int = 1,  // how many decimal places the size is rounded to
   color: Color = :ink,
   face: Face = :sans,
   is_bold: Bool = false,
@@ -40,7 +41,7 @@ pub fn Drawing.text(edit self, x: F64, y: F64, style: Style, text: Str, strong: 
   tail: Html = if strong.is_empty() { "" } else { "<tspan font-weight='bold'>{strong}</tspan>" }
   @shapes.push("""
     <text x="{number(x)}" y="{number(y)}" text-anchor="{style.anchor.name}" fill="{style.color.hex}"
-      font-family="{style.face.family}" font-size="{number(style.size)}"
+      font-family="{style.face.family}" font-size="{number(style.size, style.size_places)}"
       font-weight="{weight}">{text}{tail}</text>
 
     """)
@@ -82,7 +83,7 @@ pub fn Drawing.file(self, title: Str, width: F64, height: F64) -> Text {
   picture.xml()
 }
 
-fn number(length: F64) -> Text { length.to_fixed(1).trim_suffix(".0") }
+fn number(length: F64, places: Int = 1) -> Text { length.to_fixed(places).trim_suffix(".0") }
 
 // Estimates a text's width at size 1, on the generous side, since the viewer chooses the font.
 pub fn text_width(text: Str) -> F64 {

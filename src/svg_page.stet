@@ -44,7 +44,10 @@ fn wrap(text: Str, width: F64) -> List<Text> {
 
 // A long title is made smaller, to fit.
 fn title_style(title: Str, largest: F64, width: F64) -> Style {
-  Style { size: min(largest, width / (1.15 * svg.text_width(title))), face: :serif, is_bold: true }
+  size = min(largest, width / (1.15 * svg.text_width(title)))
+
+  // Below 0.4, rounding up to a tenth could widen it by more than the margins.
+  Style { size, size_places: if size < 0.4 { 6 } else { 1 }, face: :serif, is_bold: true }
 }
 
 fn Page.heading(edit self, title: Str, largest: F64, note: Str) {
