@@ -1,8 +1,7 @@
 # Notes
 
 ## Open questions
-- Should a title allow more room for the widest letters? A long one made almost wholly of Ш, Щ or Ю still loses its ends, as 40 of Щ do. Allowing for them would change pages that fit today, so it's left as it is.
-- Should a comment be let off being UTF-8? A list that's saved in another encoding is refused whole, even if its only such character is in a comment.
+None.
 
 ## Rules that must always hold
 1. Every sum on the page has exactly one solution, in which different letters are different digits and no word begins with zero. Different letters look different.
@@ -12,7 +11,10 @@
 5. No good sum is overlooked. If the program says that my list yields nothing, that's true, and it makes no page.
 6. A page is never empty, has no sum twice, and shows no grade but the one that I asked for.
 7. Nothing that I write in a comment changes the page.
-8. No line of the key is cut off at the edge of the page.
+8. No line of the key, and no answer, is cut off at the edge of the page.
+9. When I pick, the page has every sum that I picked and no other, or else there's no page and I'm told why.
+10. The same list, picks and options give the same sums under the same numbers in every part.
+11. The `sums` part gives away no answer, even in the SVG's source.
 
 ## Other rules
 - Reasoning is working through one column, or two nearby ones in which two letters cancel, with at most three letters still unknown. So is crossing off digits that one or two letters have used up, and placing a digit that only one of ten letters can take. Anything more is a trial. That makes SEND + MORE = MONEY easy.
@@ -22,13 +24,19 @@
 - Capitals follow no language, so the Turkish "ilkbahar" is shown as ILKBAHAR, and "kış" as KıŞ. A list that's typed in capitals keeps its İ and I.
 - Words are shown in capitals, and entries that differ only in case are one word. É and E are different letters. A letter with no usual capital of its own, such as ß or ı, is shown small.
 - A word with an accent or a mark that Unicode can't join to its letter is left out.
-- A sum with two letters that look the same, such as a Latin and a Cyrillic C, is dropped without a message, and isn't counted as found. Its words can still be in other sums.
+- The search drops a sum with two letters that look the same, such as a Latin and a Cyrillic C, without a message, and doesn't count it as found. Its words can still be in other sums.
 - A phrase such as "new year" is two words.
 - Longer addends go on top, and another order of the same addends isn't another sum.
 - Every wrong case counts as a trial, even inside another trial, but the last case left doesn't. The solver looks one guess ahead to keep the count low, so it isn't always the least possible.
-- Among sums with equal trials, those of different words come first, and then those with fewer steps.
-- The grades take turns to fill the page. Each offers its best-ranked sums first, but holds back any that shares a word with one that it has already offered.
+- Among searched sums with equal trials, those of different words come first, and then those with fewer steps.
+- The grades take turns to fill a searched page. Each offers its best-ranked sums first, but holds back any that shares a word with one that it has already offered.
 - If there are fewer sums than `--count`, the page has them all. No other grade stands in for the one asked for.
-- The page is as wide as A4, and as long as its key needs. A long title stays on one line, and is made smaller to fit.
-- A count of the sums tried and found goes to standard error.
+- The page is as wide as A4, and each part is as long as it needs. A long title stays on one line, and is made smaller to fit.
+- A long answer goes on to further rows, and is made smaller only if one of its words nearly fills a row.
+- A count of the sums tried and found, or of the different sums picked, goes to standard error.
 - The page is never saved over the word list, whether that's named or redirected with `<`. The program can't tell which file a pipe's words came from.
+- A list or a file of picks that isn't UTF-8 is refused whole, even if its only such character is in a comment.
+- A picked line with an entry that isn't all letters, such as `mon-ey` or `1085`, "isn't a sum". A word that's left out of the list for another reason "isn't in the list". Of several missing words, the first one typed is named.
+- A picked line may have one remark, whose brackets have to pair up. So two pasted sums on one line aren't a sum.
+- A comment is taken off a picked line before its remark is, so `(see #3)` leaves an open bracket, and the line isn't a sum. A comma just before the # goes with the comment.
+- "Line N" counts blank lines and comments too. A bad sum that's picked twice is reported twice.
