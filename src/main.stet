@@ -2,6 +2,7 @@
 import cli
 import io
 import system
+import ./parts { Part }
 import ./puzzles { AddendCount, WordSum }
 import ./ranking { Grade, PuzzleCount }
 import ./selection { Request, Selection }
@@ -18,6 +19,7 @@ data Options {
   list: cli.File?,                        // the word list, or else standard input
   out: cli.File?,                         // save the page here, and don't print it
   format: Format = :svg,                  // what kind of page to make
+  part: Part = :all,                      // which part of the page to make
   title: Text = "Sums Spelled in Words",  // the page's heading
   count: PuzzleCount = 6,                 // put up to N sums on the page
   grade: Grade?,                          // use only sums of this grade, and not a mix
@@ -28,6 +30,7 @@ Options is cli.Cli {
   list as "WORDS",
   out as "-o --out",
   format as "-f --format",
+  part as "--part",
   title as "-t --title",
   count as "-n --count",
   grade as "-g --grade",
@@ -84,8 +87,8 @@ spec fn is_selected(all: [keys.Key], options: Options) -> Bool {
 }
 
 fn run(options: Options) {
-  claim before svg_page.render(_, all) { is_selected(all, options) }
-  claim before text_page.render(_, all) { is_selected(all, options) }
+  claim before svg_page.render(_, all, _) { is_selected(all, options) }
+  claim before text_page.render(_, all, _) { is_selected(all, options) }
 
   // If it says that the list yields no puzzle, that's true, and it makes no page.
   claim if fails :nothing_found(_) { io.save_or_print never called }
@@ -108,8 +111,8 @@ fn run(options: Options) {
   }
 
   page = match options.format {
-    :svg => svg_page.render(options.title, selected.keys)
-    :text => text_page.render(options.title, selected.keys)
+    :svg => svg_page.render(options.title, selected.keys, options.part)
+    :text => text_page.render(options.title, selected.keys, options.part)
   }
 
   io.save_or_print(options.out?.path(), add => add(page)) catch e {

@@ -1,6 +1,7 @@
 // The puzzles and their keys as an SVG page. It's as wide as A4, and as long as it needs to be.
 import unicode/wrapping
 import ./keys { Key }
+import ./parts { Part }
 import ./puzzles { Puzzle }
 import ./ranking { Grade }
 import ./svg { Area, Color, Drawing, Style }
@@ -11,6 +12,8 @@ const margin = 44.0
 const inner_width = page_width - 2.0 * margin
 const card_gap = 14.0
 const card_padding = 12.0
+const title_size = 36.0
+const heading_size = 26.0
 const prose_size = 12.0
 const line_height = 17.0
 const answer_width = 150.0
@@ -20,16 +23,34 @@ const trial_indent = 14.0
 // `y` is how far down the page has been filled.
 type Page { drawing: Drawing, y: F64 }
 
-pub fn render(title: Str, all: [Key]) -> Text {
+pub fn render(title: Str, all: [Key], part: Part = :all) -> Text {
   require all.size > 0
 
   var page = Page { drawing: Drawing(), y: margin }
-  page.heading(title, 36.0, wording.instructions)
-  page.cards(all)
-  page.cutting_line()
-  page.heading("Key", 26.0, wording.legend)
-  for at, key in all { page.worked_key(at + 1, key) }
+  match part {
+    :all => {
+      page.sums_part(title, all)
+      page.cutting_line()
+      page.key_part(all)
+    }
+    :sums => page.sums_part(title, all)
+    :key => {
+      page.heading(title, title_size)
+      page.key_part(all)
+    }
+  }
+
   page.drawing.file(title, page_width, page.y + margin)
+}
+
+fn Page.sums_part(edit self, title: Str, all: [Key]) {
+  @heading(title, title_size, wording.instructions)
+  @cards(all)
+}
+
+fn Page.key_part(edit self, all: [Key]) {
+  @heading("Key", heading_size, wording.legend)
+  for at, key in all { @worked_key(at + 1, key) }
 }
 
 table color_of(grade: Grade) -> Color {
@@ -50,7 +71,7 @@ fn title_style(title: Str, largest: F64, width: F64) -> Style {
   Style { size, size_places: if size < 0.4 { 6 } else { 1 }, face: :serif, is_bold: true }
 }
 
-fn Page.heading(edit self, title: Str, largest: F64, note: Str) {
+fn Page.heading(edit self, title: Str, largest: F64, note: Str? = none) {
   center = page_width / 2.0
   @y += largest
   @drawing.text(
@@ -60,9 +81,11 @@ fn Page.heading(edit self, title: Str, largest: F64, note: Str) {
     title,
   )
   @y += 10.0
-  for row in wrap(note, 0.75 * inner_width) {
-    @y += line_height
-    @drawing.text(center, @y, Style { size: prose_size, color: :faint, anchor: :middle }, row)
+  if note is some(text) {
+    for row in wrap(text, 0.75 * inner_width) {
+      @y += line_height
+      @drawing.text(center, @y, Style { size: prose_size, color: :faint, anchor: :middle }, row)
+    }
   }
 
   @y += 22.0

@@ -298,3 +298,50 @@ test "so do those of a drawn page" (seed: u64) {
 
   if not all.is_empty() { expect_read_back(all) }
 }
+
+// What follows compares each part with the whole page, which was read back above.
+
+fn some_keys(count: Int) -> List<Key> {
+  all = ["forty ten ten sixty", "ßéнδ ıøжé ıøнéy", "chill chill holly", "aa b bcc"]
+  all[..count].map(text => Key(puzzle_of(text)))
+}
+
+// All of the source but its first and last tags.
+fn contents(page: Str) -> Str { (page.cut('>').1 else "").trim_suffix("</svg>\n") }
+
+// A part is as wide as the whole page, and has little more than a margin below its last text.
+fn expect_snug(part: Str) {
+  expect_fits(part)
+  lowest = spans(part).last() else panic("a part has a title")
+  expect attribute(part, "width") == 794.0 and attribute(part, "height") - lowest.y <= 2.0 * margin
+}
+
+test "the source of the sums is the page's as far as the cutting line, so it has no answer" {
+  all = some_keys(each(1..=4))
+  sums = render("Sums", all, :sums)
+  expect_snug(sums)
+  rest = contents(render("Sums", all)).strip_prefix(contents(sums)) else panic("they differ")
+  expect rest.starts_with("<line ") and rest.cut('>').0.contains("\"6 5\"")
+
+  // The only digits that it has between its tags are the sums' numbers.
+  between_tags = sums.split('<').map(element => element.cut('>').1 else "")
+  expect between_tags.filter(text => text.bytes.any(byte => byte.is_digit())).join(" ")
+    == List.filled_by(all.size, at => "{at + 1}").join(" ")
+}
+
+// The texts from the key's heading on, in tenths of a pixel below it.
+fn key_texts(page: Str) -> List<Label> {
+  all = labels(page)
+  top = all.first_where(label => label.text == "Key") else panic("it has a key")
+  below = all.filter(label => label.y >= top.y)
+  below.map(label => Label { ..label, y: (10.0 * (label.y - top.y)).round() })
+}
+
+test "the key is the page's from its heading on, under the title" {
+  all = some_keys(each(1..=4))
+  (page, key) = (render("Sums", all), render("Sums", all, :key))
+  expect_snug(key)
+  expect spans(key)[0] == spans(page)[0] and spans(key)[1].text == "Key"
+  expect key_texts(key) == key_texts(page)
+  expect tags(key, "line", "\"6 5\"").is_empty() and boxes(key, :card).is_empty()
+}

@@ -1,14 +1,29 @@
 // The puzzles and their keys as plain text.
 import ./keys { Key }
+import ./parts { Part }
 import ./wording
 
-pub fn render(title: Str, all: [Key]) -> Text {
-  var page = "{title}\n\n{wording.instructions}\n\n"
+pub fn render(title: Str, all: [Key], part: Part = :all) -> Text {
+  body = match part {
+    :all => "{sums_part(all)}\n{key_part(all)}"
+    :sums => sums_part(all)
+    :key => key_part(all)
+  }
+
+  "{title}\n\n{body}"
+}
+
+fn sums_part(all: [Key]) -> Text {
+  var page = "{wording.instructions}\n\n"
   for at, key in all {
     page.add("{at + 1}. {key.puzzle.sum.in_letters()}  ({wording.difficulty(key)})\n")
   }
 
-  page.add("\nKey\n\n{wording.legend}\n")
+  page
+}
+
+fn key_part(all: [Key]) -> Text {
+  var page = "Key\n\n{wording.legend}\n"
   for at, key in all {
     sum = key.puzzle.sum
     page.add("\n{at + 1}. {sum.in_letters()} is {sum.in_digits(key.puzzle.answer)}\n")

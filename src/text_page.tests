@@ -35,3 +35,21 @@ test "a trial is set in, from its guess to its dead end" {
        One left: All else for c₅ is ruled out, so c₅ = 1.
     """)
 }
+
+test "the sums and the key are the two halves of the page, each under the title" {
+  all = ["send more money", "chill chill holly"].map(text => Key(puzzle_of(text)))
+  sums = render("Classics", all, :sums)
+  expect sums == """
+    Classics
+
+    {wording.instructions}
+
+    1. SEND + MORE = MONEY  (easy, no trials)
+    2. CHILL + CHILL = HOLLY  (medium, 1 trial)
+
+    """
+
+  key = render("Classics", all, :key)
+  expect key.starts_with("Classics\n\nKey\n\n")
+  expect sums + key.trim_prefix("Classics\n") == render("Classics", all)
+}
