@@ -195,7 +195,7 @@ test "--part chooses what's made, in either format, and is the whole page by def
   }).keys
 
   with_tool(() => {
-    for part in [Part.all, :sums, :key] {
+    for part in [Part.all, :sums, :key, :answers] {
       options = "list -t Winter --part {part.name}"
       expect run_command(options)
         == CommandResult { stdout: svg_page.render("Winter", all, part), stderr: found_one }

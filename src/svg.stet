@@ -101,6 +101,17 @@ pub fn text_width(text: Str) -> F64 {
   width
 }
 
+// `text_width` takes any letter beyond ASCII for an ordinary capital. This allows for the widest,
+// such as Ю and Ѭ.
+pub fn safe_width(text: Str) -> F64 {
+  var width = 0.0
+  for c in text.chars {
+    width += if c.utf8_size() == 1 { text_width("{c}") } else { 1.3 }
+  }
+
+  width
+}
+
 test "text is escaped" {
   var drawing = Drawing()
   drawing.text(0.0, 0.0, Style { size: 9.0 }, "<a>", "&\u{1}")

@@ -16,6 +16,8 @@ const title_size = 36.0
 const heading_size = 26.0
 const prose_size = 12.0
 const line_height = 17.0
+const answers_size = 14.0
+const answers_line_height = 20.0
 const answer_width = 150.0
 const label_width = 66.0
 const trial_indent = 14.0
@@ -38,6 +40,10 @@ pub fn render(title: Str, all: [Key], part: Part = :all) -> Text {
       page.heading(title, title_size)
       page.key_part(all)
     }
+    :answers => {
+      page.heading(title, title_size)
+      page.answers_part(all)
+    }
   }
 
   page.drawing.file(title, page_width, page.y + margin)
@@ -51,6 +57,11 @@ fn Page.sums_part(edit self, title: Str, all: [Key]) {
 fn Page.key_part(edit self, all: [Key]) {
   @heading("Key", heading_size, wording.legend)
   for at, key in all { @worked_key(at + 1, key) }
+}
+
+fn Page.answers_part(edit self, all: [Key]) {
+  @heading("Answers", heading_size)
+  for at, key in all { @answer_line(at + 1, key.puzzle) }
 }
 
 table color_of(grade: Grade) -> Color {
@@ -194,19 +205,38 @@ fn Page.key_line(edit self, line: Line, trial_color: Color) {
   @y += 2.0
   @drawing.text(label_x, @y + line_height, Style { size: 11.0, color: :faint }, line.label)
 
-  // The conclusion is bold, and may begin partway through any row.
   reason = unbroken(line.reason)
-  var done = 0
-  for row in wrap("{reason} {unbroken(line.conclusion)}", page_width - margin - x) {
-    @y += line_height
-    plain = (reason.size + 1 - done).clamp(0, row.size)
-    @drawing.text(x, @y, Style { size: prose_size }, row[..plain], row[plain..])
-    done += row.size + 1
-  }
+  rows = wrap("{reason} {unbroken(line.conclusion)}", page_width - margin - x)
+  @paragraph(x, line_height, Style { size: prose_size }, rows, reason)
 
   for depth in 0..line.depth {
     bar_x = left + trial_indent * F64(depth) + 4.0
     @drawing.line((bar_x, top + 5.0), (bar_x, @y + 5.0), trial_color)
+  }
+}
+
+// A long answer goes on to further rows, but a word or a number is never split.
+fn Page.answer_line(edit self, number: Int, puzzle: Puzzle) {
+  lead = "{number}. {puzzle.sum.in_letters()} is"
+  text = "{lead} {puzzle.sum.in_digits(puzzle.answer)}"
+
+  // The widest word leaves room on its row for the sum's number and a sign.
+  widest = text.words().map(word => svg.safe_width(word)).max() else panic("a sum has words")
+  size = min(answers_size, 0.85 * inner_width / widest)
+  rows = wrapping.at_spaces(text, inner_width / size, word => svg.safe_width(word))
+  style = Style { size, size_places: if size < answers_size { 6 } else { 1 } }
+  @paragraph(margin, answers_line_height, style, rows, lead)
+  @y += 7.0
+}
+
+// The rows begin with `lead`. What follows that is bold, and may begin partway through any row.
+fn Page.paragraph(edit self, x: F64, pitch: F64, style: Style, rows: [Text], lead: Str) {
+  var done = 0
+  for row in rows {
+    @y += pitch
+    plain = (lead.size + 1 - done).clamp(0, row.size)
+    @drawing.text(x, @y, style, row[..plain], row[plain..])
+    done += row.size + 1
   }
 }
 

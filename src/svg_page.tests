@@ -1,6 +1,7 @@
 import random
 import ./measures { attribute, bold_tag, expect_all_whole, spans }
 import ./samples { Width, drawn_puzzle, puzzle_of, winter_puzzles }
+import ./text_page
 
 // `strong` is the end of the text, if that's in bold.
 type Label { x: F64, y: F64, text: Text, strong: Text }
@@ -344,4 +345,67 @@ test "the key is the page's from its heading on, under the title" {
   expect spans(key)[0] == spans(page)[0] and spans(key)[1].text == "Key"
   expect key_texts(key) == key_texts(page)
   expect tags(key, "line", "\"6 5\"").is_empty() and boxes(key, :card).is_empty()
+}
+
+// Each answer begins a row and is all there, with its digits in bold. Returns the rows.
+fn expect_answers(all: [Key]) -> List<Label> {
+  page = render("Sums", all, :answers)
+  expect_snug(page)
+  expect tags(page, "line", "").is_empty() and boxes(page, :card).is_empty()
+  drawn = rows_of(labels(page)).flat_map(row => row)
+  expect texts(drawn[..2]) == ["Sums", "Answers"]
+
+  var read_back = "", bold = ""
+  for at in 2..drawn.size {
+    row = drawn[at]
+    expect row.x == margin and row.y - drawn[at - 1].y >= 1.2 * answers_size
+    read_back.add(if row.text.contains(".") { "\n{row.text}" } else { " {row.text}" })
+    bold = continued(bold, row.strong)
+  }
+
+  expect "Sums\n\nAnswers\n{read_back}\n" == text_page.render("Sums", all, :answers)
+  expect bold == all.map(key => key.puzzle.sum.in_digits(key.puzzle.answer)).join(" ")
+  copy drawn[2..]
+}
+
+test "six ordinary answers take a row each, and are at most 400 tall" {
+  all = [
+    "ice ski skis",
+    "thaw hat north",
+    "boots coat toast",
+    "ember trees hearth",
+    "chill chill holly",
+    "donald gerald robert",
+  ].map(text => Key(puzzle_of(text)))
+  expect expect_answers(all).size == 6
+  page = render("Sums", all, :answers)
+  expect attribute(page, "height") <= 400.0
+  expect spans(page)[0] == spans(render("Sums", all))[0]
+  expect spans(page)[2..].all(span => span.size == 14.0)
+}
+
+// The same puzzle, with A to J spelled by these letters.
+fn respelled(puzzle: Puzzle, alphabet: Str) -> Puzzle {
+  letters = alphabet.char_list()
+  spelled = puzzle.sum.words().map(word => word.bytes.map(byte => "{letters[byte - 'A']}").join(""))
+  puzzle_of(spelled.join(" "))
+}
+
+test "no answer is cut off, even with ten long addends of the widest letters" {
+  set_time_limit(120s)
+  tall = drawn_puzzle(1, 10, 16) else panic("no puzzle was drawn")
+  key = Key(respelled(tall, each("ABCDEFGHIJ", "ЮЩШЖŒWMØИG", "IJLFTZSPVY")))
+  expect expect_answers([key, Key(puzzle_of("ice ski skis")), key]).size > 5
+}
+
+test "nor is one whose words are wider than a row" {
+  set_time_limit(120s)
+  (letter, length) = (each("Ю", "W", "I"), each(32, 45, 75, 150))
+  _ = expect_answers([Key(puzzle_of("{letter.repeat(length)} b b{"Щ".repeat(length)}"))])
+}
+
+test "nor is a drawn one" (seed: u64, width: Width) {
+  set_time_limit(120s)
+  puzzle = drawn_puzzle(seed, 2 + Int(seed % 3), width) else return
+  _ = expect_answers([Key(puzzle), Key(respelled(puzzle, "ЮЩШЖŒWMØИG"))])
 }

@@ -8,6 +8,7 @@ pub fn render(title: Str, all: [Key], part: Part = :all) -> Text {
     :all => "{sums_part(all)}\n{key_part(all)}"
     :sums => sums_part(all)
     :key => key_part(all)
+    :answers => answers_part(all)
   }
 
   "{title}\n\n{body}"
@@ -25,12 +26,22 @@ fn sums_part(all: [Key]) -> Text {
 fn key_part(all: [Key]) -> Text {
   var page = "Key\n\n{wording.legend}\n"
   for at, key in all {
-    sum = key.puzzle.sum
-    page.add("\n{at + 1}. {sum.in_letters()} is {sum.in_digits(key.puzzle.answer)}\n")
+    page.add("\n{answer_line(at + 1, key)}")
     for line in wording.lines(key) {
       page.add("{"   ".repeat(line.depth + 1)}{line.label}: {line.sentence()}\n")
     }
   }
 
   page
+}
+
+fn answers_part(all: [Key]) -> Text {
+  var page = "Answers\n\n"
+  for at, key in all { page.add(answer_line(at + 1, key)) }
+  page
+}
+
+fn answer_line(number: Int, key: Key) -> Text {
+  sum = key.puzzle.sum
+  "{number}. {sum.in_letters()} is {sum.in_digits(key.puzzle.answer)}\n"
 }

@@ -53,3 +53,16 @@ test "the sums and the key are the two halves of the page, each under the title"
   expect key.starts_with("Classics\n\nKey\n\n")
   expect sums + key.trim_prefix("Classics\n") == render("Classics", all)
 }
+
+test "the answers have only each sum's number, words and digits" {
+  all = ["ice ski skis", "forty ten ten sixty"].map(text => Key(puzzle_of(text)))
+  expect render("Classics", all, :answers) == """
+    Classics
+
+    Answers
+
+    1. ICE + SKI = SKIS is 982 + 109 = 1091
+    2. FORTY + TEN + TEN = SIXTY is 29786 + 850 + 850 = 31486
+
+    """
+}
