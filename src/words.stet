@@ -16,17 +16,13 @@ pub data WordList {
   left_out: Map<Text, Flaw> = Map(),
 }
 
-// Words are separated by spaces, commas or line ends. A # that begins an entry begins a comment,
-// which runs to the end of its line.
+// Words are separated by spaces, commas or line ends.
 pub fn parse(text: Str) -> WordList {
   claim result.words.all_distinct(word => word)
 
   var words = Set<Word>(), left_out = Map<Text, Flaw>()
-  for marked_line in unicode.split_where(text, c => is_line_end(c)) {
-    // Where files were joined, a byte-order mark may begin any line.
-    line = marked_line.trim_prefix("\u{feff}")
-    for entry in unicode.split_where(line, c => c.is_space() or c == ',') {
-      if entry.starts_with("#") { break }
+  for line in bare_lines(text) {
+    for entry in unicode.split_where(line, c => is_separator(c)) {
       if entry.is_empty() { continue }
       word = word_of(entry) catch flaw {
         left_out[entry] = flaw
@@ -40,16 +36,41 @@ pub fn parse(text: Str) -> WordList {
   WordList { words: words.keys(), left_out }
 }
 
+// Every line, blank or not, without its comment.
+pub fn bare_lines(text: Str) -> List<Text> {
+  one_char_ends = text.replace("\r\n", "\n")
+  lines = unicode.split_where(one_char_ends, c => is_line_end(c))
+
+  // Where files were joined, a byte-order mark may begin any line.
+  lines.map(line => "{without_comment(line.trim_prefix("\u{feff}"))}")
+}
+
+// A # that begins an entry begins a comment. The separator before it goes too.
+fn without_comment(line: Str) -> Str {
+  var separator_at: Int? = 0
+  for (at, c) in unicode.char_indices(line) {
+    if c == '#' and separator_at is some(end) { return line[..end] }
+    separator_at = if is_separator(c) { at } else { none }
+  }
+
+  line
+}
+
+fn is_separator(c: Char) -> Bool { c.is_space() or c == ',' }
 fn is_line_end(c: Char) -> Bool { c is '\n'..='\r' | '\u{85}' | '\u{2028}' | '\u{2029}' }
 
-// An accent that was typed after its letter is joined to it first, so that É is the same letter
-// however it was entered.
 pub fn word_of(entry: Str) -> Word {
+  word = spelling_of(entry) else fail Flaw.not_letters
+  if word.any(c => is_right_to_left(c)) { fail Flaw.right_to_left }
+  if word.any(c => unicode.nfkc("{c}").char_count() > 1) { fail Flaw.ligature }
+  word
+}
+
+// Returns the entry in capitals, or none if it isn't all letters. An accent that was typed after
+// its letter is joined to it first, so that É is the same letter however it was entered.
+pub fn spelling_of(entry: Str) -> Word? {
   letters = unicode.nfc(entry).char_list()
-  if not letters.all(c => is_visible_letter(c)) { fail Flaw.not_letters }
-  if letters.any(c => is_right_to_left(c)) { fail Flaw.right_to_left }
-  if letters.any(c => unicode.nfkc("{c}").char_count() > 1) { fail Flaw.ligature }
-  Word.of(letters.map(c => capital(c))) else fail Flaw.not_letters
+  if letters.all(c => is_visible_letter(c)) { Word.of(letters.map(c => capital(c))) } else { none }
 }
 
 fn is_visible_letter(c: Char) -> Bool {

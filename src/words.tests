@@ -160,3 +160,11 @@ test "the ordinary letters of other alphabets are kept" {
     each("åçéîñøßþ", "łőğış", "tết", "ήλιος", "сніжок", "ձյուն", "ゆき", "雪", "겨울", "ʻāina")
   expect words_in(entry).size == 1 and parse(entry).left_out.is_empty()
 }
+
+test "every letter is read back as it's shown, so that a page's words can be pasted" {
+  set_time_limit(120s)
+  for typed in every_letter() {
+    word = word_of("{typed}") catch _ { continue }
+    expect spelling_of(text_of(word)) == word
+  }
+}

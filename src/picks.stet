@@ -1,0 +1,48 @@
+// Reads the editor's file of picks, which has a sum on each line.
+import unicode
+import ./puzzles { WordSum }
+import ./sums { max_addends }
+import ./words { Word }
+
+// `sum` has its addends as they were typed, and is none if the line isn't a sum.
+pub data Pick { line_number: Int, sum: WordSum? }
+
+// Every line is a pick, unless it's blank but for a comment.
+pub fn parse(text: Str) -> List<Pick> {
+  var all = List<Pick>()
+  for at, line in words.bare_lines(text) {
+    typed = unicode.trim(line)
+    if not typed.is_empty() { all.push(Pick { line_number: at + 1, sum: sum_of(typed) }) }
+  }
+
+  all
+}
+
+fn sum_of(line: Str) -> WordSum? {
+  (left, right) = without_remark(without_number(line)).cut('=')
+  total = try word_of(try right)
+  var addends = List<Word>()
+  for entry in left.split('+') { addends.push(try word_of(entry)) }
+  if 2 <= addends.size <= max_addends { WordSum { addends, total } } else { none }
+}
+
+fn word_of(entry: Str) -> Word? { words.spelling_of(unicode.trim(entry)) }
+
+fn without_number(line: Str) -> Str {
+  (number, rest) = unicode.split_prefix_where(line, c => c.is_digit())
+  if number.is_empty() { line } else { rest.strip_prefix(".") else line }
+}
+
+// A remark begins at the bracket that pairs with the last one. Going by the first bracket would
+// drop the second of two sums that were pasted on one line.
+fn without_remark(line: Str) -> Str {
+  if not line.ends_with(")") { return line }
+  var depth = 0
+  for at, byte in reverse line.bytes {
+    if byte == ')' { depth += 1 }
+    if byte == '(' { depth -= 1 }
+    if depth == 0 { return line[..at] }
+  }
+
+  line
+}
