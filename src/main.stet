@@ -2,7 +2,10 @@
 import cli
 import io
 import system
+import ./notation
 import ./parts { Part }
+import ./picking
+import ./picks { Pick }
 import ./puzzles { AddendCount, WordSum }
 import ./ranking { Grade, PuzzleCount }
 import ./selection { Request, Selection }
@@ -16,14 +19,15 @@ type Format = svg | text
 // Finds sums such as SEND + MORE = MONEY in a word list, and makes a page of them with a worked
 // key.
 data Options {
-  list: cli.File?,                        // the word list, or else standard input
-  out: cli.File?,                         // save the page here, and don't print it
-  format: Format = :svg,                  // what kind of page to make
-  part: Part = :all,                      // which part of the page to make
+  list: cli.File?,  // the word list, or else standard input
+  out: cli.File?,  // save the page here, and don't print it
+  format: Format = :svg,  // what kind of page to make
+  part: Part = :all,  // which part of the page to make
   title: Text = "Sums Spelled in Words",  // the page's heading
-  count: PuzzleCount = 6,                 // put up to N sums on the page
-  grade: Grade?,                          // use only sums of this grade, and not a mix
-  addends: AddendCount = 2,               // add up to N words in a sum
+  sums: cli.File?,  // use the sums in this file, one on each line, and don't search
+  count: PuzzleCount?,  // put up to N sums on the page, 6 by default
+  grade: Grade?,  // use only sums of this grade, and not a mix
+  addends: AddendCount?,  // add up to N words in a sum, 2 by default
 }
 
 Options is cli.Cli {
@@ -32,6 +36,7 @@ Options is cli.Cli {
   format as "-f --format",
   part as "--part",
   title as "-t --title",
+  sums as "--sums",
   count as "-n --count",
   grade as "-g --grade",
   addends as "-a --addends"
@@ -39,42 +44,62 @@ Options is cli.Cli {
 
 type Failure = nothing_found(Text) | bad_input(Text) | write_failed(Text)
 
-// The list's file may be named, or standard input may be redirected from it.
-fn would_overwrite_list(options: Options) -> Bool {
+// The input's file may be named, or else standard input may be redirected from it.
+fn would_overwrite(input: Path?, options: Options) -> Bool {
   out = options.out else return false
   existing = io.stat(out.path()) catch e { fail Failure.write_failed("{e}") }
   target = existing else return false
-  if options.list is some(list) {
-    io.stat(list.path()) is some(source) and source.is_same_file(target)
+  if input is some(path) {
+    io.stat(path) is some(source) and source.is_same_file(target)
   } else {
     Stdin.stat_file() is :ok(source) and source.is_same_file(target)
   }
 }
 
-fn read_list(options: Options) -> words.WordList {
+fn read_input(input: Path?, name: Str, options: Options) -> Text {
   contents = {
-    if would_overwrite_list(options) {
-      fail Failure.bad_input("the page would overwrite the word list")
-    }
-
-    io.reader_or_stdin(options.list?.path()).read_all()
+    if would_overwrite(input, options) { fail Failure.bad_input("the page would overwrite {name}") }
+    io.reader_or_stdin(input).read_all()
   } catch io.Error(e) {
     fail Failure.bad_input("{e}")
   }
 
-  words.parse(contents.utf8() else fail Failure.bad_input("the word list isn't UTF-8 text"))
+  contents.into_text() else fail Failure.bad_input("{name} isn't UTF-8 text")
+}
+
+fn read_list(options: Options) -> words.WordList {
+  list = words.parse(read_input(options.list?.path(), "the word list", options))
+  for entry, flaw in list.left_out { tell("left out \"{entry}\", which {flaw.description}") }
+  list
+}
+
+fn read_picks(path: Path, options: Options) -> List<Pick> {
+  all = picks.parse(read_input(path, "the file of picks", options))
+  if all.is_empty() { fail Failure.bad_input("the file of picks has no sum") }
+  all
+}
+
+fn tally(all: [Grade]) -> Text {
+  Grade.all.map(grade => "{all.count(each => each == grade).with_commas()} {grade.name}").join(", ")
 }
 
 fn summary(word_count: Int, selected: Selection) -> Text {
-  all = selected.found
-  grades =
-    Grade.all.map(grade => "{all.count(each => each.grade() == grade).with_commas()} {grade.name}")
+  grades = selected.found.map(each => each.grade())
   tried = "{word_count.with_noun("word", "words")}, {selected.tried.with_noun("sum", "sums")} tried"
-  "{tried}, {all.size.with_commas()} with exactly one solution ({grades.join(", ")})"
+  "{tried}, {grades.size.with_commas()} with exactly one solution ({tally(grades)})"
 }
 
 fn Options.request(self) -> Request {
-  Request { most_addends: @addends, grade: @grade, count: @count }
+  Request { most_addends: @addends else 2, grade: @grade, count: @count else 6 }
+}
+
+// Those that were given, of the options that only a search has a use for.
+fn Options.search_options(self) -> List<Text> {
+  var given = List<Text>()
+  if @count is not none { given.push("--count") }
+  if @grade is not none { given.push("--grade") }
+  if @addends is not none { given.push("--addends") }
+  given
 }
 
 // These are all the keys that were selected for this list and these options, and there are some.
@@ -86,21 +111,23 @@ spec fn is_selected(all: [keys.Key], options: Options) -> Bool {
   }
 }
 
-fn run(options: Options) {
-  claim before svg_page.render(_, all, _) { is_selected(all, options) }
-  claim before text_page.render(_, all, _) { is_selected(all, options) }
-
-  // If it says that the list yields no puzzle, that's true, and it makes no page.
-  claim if fails :nothing_found(_) { io.save_or_print never called }
-  claim if fails :nothing_found(_) and options.grade is none {
-    any read_list returned list {
-      every sum: WordSum { not sum.is_good_for(list.words, options.addends) }
+// These are the keys for the picks and the list that were read, and there are some.
+spec fn is_picked(all: [keys.Key]) -> Bool {
+  all.size > 0 and any read_list returned list {
+    any read_picks returned picked {
+      any picking.keys_for(given, listed) returned worked {
+        given == picked and listed == list.words and worked == all
+      }
     }
   }
+}
 
+spec fn is_wanted(all: [keys.Key], options: Options) -> Bool {
+  if options.sums is none { is_selected(all, options) } else { is_picked(all) }
+}
+
+fn searched_keys(options: Options) -> List<keys.Key> {
   list = read_list(options)
-  for entry, flaw in list.left_out { tell("left out \"{entry}\", which {flaw.description}") }
-
   selected = Selection(list.words, options.request())
   tell(summary(list.words.size, selected))
   if selected.keys.is_empty() {
@@ -110,9 +137,51 @@ fn run(options: Options) {
     )
   }
 
+  selected.keys
+}
+
+fn picked_keys(path: Path, options: Options) -> List<keys.Key> {
+  unused = options.search_options()
+  if not unused.is_empty() {
+    fail Failure.bad_input("--sums can't be used with {notation.listed(unused, "or")}")
+  }
+
+  picked = read_picks(path, options)
+  list = read_list(options)
+  all = picking.keys_for(picked, list.words) catch refusal {
+    for line in refusal.bad_lines { tell("line {line.number} {line.fault.description()}") }
+    count = refusal.bad_lines.size.with_noun("bad line", "bad lines")
+    fail Failure.bad_input("no page was made, as the file of picks has {count}")
+  }
+
+  counts = "{list.words.size.with_noun("word", "words")}, {all.size.with_noun("sum", "sums")}"
+  tell("{counts} picked ({tally(all.map(key => key.grade))})")
+  all
+}
+
+fn run(options: Options) {
+  claim before svg_page.render(_, all, _) { is_wanted(all, options) }
+  claim before text_page.render(_, all, _) { is_wanted(all, options) }
+
+  // If it says that the list yields no puzzle, that's true, and it makes no page.
+  claim if fails :nothing_found(_) { io.save_or_print never called }
+  claim if fails :nothing_found(_) and options.grade is none {
+    any read_list returned list {
+      every sum: WordSum {
+        not sum.is_good_for(list.words, options.request().most_addends)
+      }
+    }
+  }
+
+  all = if options.sums is some(file) {
+    picked_keys(file.path(), options)
+  } else {
+    searched_keys(options)
+  }
+
   page = match options.format {
-    :svg => svg_page.render(options.title, selected.keys, options.part)
-    :text => text_page.render(options.title, selected.keys, options.part)
+    :svg => svg_page.render(options.title, all, options.part)
+    :text => text_page.render(options.title, all, options.part)
   }
 
   io.save_or_print(options.out?.path(), add => add(page)) catch e {
