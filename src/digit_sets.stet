@@ -44,6 +44,15 @@ pub fn DigitSet.only(self) -> Digit? {
   if @count() == 1 { Digit(@bits.trailing_zeros()) } else { none }
 }
 
+// Returns the lowest digit and the highest, or none if the set is empty.
+pub fn DigitSet.ends(self) -> (Int, Int)? {
+  claim every digit: Digit {
+    if @has(digit) { result is some((low, high)) and low <= digit <= high }
+  }
+
+  if @bits == 0 { none } else { (@bits.trailing_zeros(), 15 - @bits.leading_zeros()) }
+}
+
 // Gives a set's digits in rising order.
 pub type Rising { rest: u16 }
 
@@ -70,6 +79,7 @@ test "a set has the digits that were put in it" (digits: List<Digit>, other: Dig
   plain = Set.of(digits).keys().sorted()
   expect set.rising().list() == plain and set.count() == plain.size
   expect set.has(other) == plain.has(other)
+  expect set.ends()?.0 == plain.first() and set.ends()?.1 == plain.last()
   expect set.only() == if plain.size == 1 { plain.first() } else { none }
   expect set.without(DigitSet.just(other)).rising().list() == plain.filter(digit => digit != other)
   expect set.within(DigitSet.below(other)).rising().list() == plain.filter(digit => digit < other)

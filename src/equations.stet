@@ -211,6 +211,7 @@ fn mark_fits(
   at = terms.size - 1
   is_letter = term.unknown is :letter(_)
   choices = board.digits(term.unknown).without(if is_letter { used } else { digit_sets.empty })
+  (least, most) = reach(terms[..at], board) else return false
   var can_hold = false
   for digit in choices.rising() {
     invariant every filling: Filling {
@@ -220,12 +221,45 @@ fn mark_fits(
       }
     }
 
+    total = so_far + term.factor * digit
+    if not least <= -total <= most { continue }
     now_used = if is_letter { used.union(DigitSet.just(digit)) } else { used }
-    if mark_fits(terms[..at], board, so_far + term.factor * digit, now_used, edit fitting) {
+    if mark_fits(terms[..at], board, total, now_used, edit fitting) {
       fitting[at].digits = fitting[at].digits.union(DigitSet.just(digit))
       can_hold = true
+      if are_all_marked(terms, board, fitting) { break }
     }
   }
 
   can_hold
+}
+
+// The least and the most that the terms could add up to. Returns none if one has no digit left.
+fn reach(terms: [Term], board: Board) -> (Int, Int)? {
+  claim every filling: Filling {
+    if board.allows(filling) {
+      result is some((least, most)) and least <= total_of(terms, filling) <= most
+    }
+  }
+
+  var least = 0, most = 0
+  for term in terms {
+    (low, high) = try board.digits(term.unknown).ends()
+    least += min(term.factor * low, term.factor * high)
+    most += max(term.factor * low, term.factor * high)
+  }
+
+  (least, most)
+}
+
+fn are_all_marked(terms: [Term], board: Board, fitting: [Fact]) -> Bool {
+  claim every filling: Filling {
+    if result and board.allows(filling) { is_marked(filling, terms, fitting) }
+  }
+
+  for at, term in terms {
+    if fitting[at].digits != board.digits(term.unknown) { return false }
+  }
+
+  true
 }

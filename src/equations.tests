@@ -1,4 +1,5 @@
-import ./samples { Numbers, sum_of, true_digit }
+import random
+import ./samples { Numbers, disguised, drawn_numbers, sum_of, true_digit }
 
 test "two columns are combined when letters cancel" {
   sources = all_of(sum_of("send more money")).map(equation => equation.source)
@@ -32,4 +33,53 @@ test "every equation holds for the numbers behind a sum" (numbers: Numbers) {
 
 test "a very long word has only a few equations for each column" {
   expect all_of(sum_of("{"a".repeat(999)} b b{"c".repeat(999)}")).size < 9 * 1000
+}
+
+// Every way to give the terms digits from the board, with different digits for different letters.
+fn all_ways(terms: [Term], board: Board) -> List<List<(Term, Digit)>> {
+  term = terms.last() else return [[]]
+  all_ways(terms[..terms.size - 1], board).flat_map(way => {
+    free = board.digits(term.unknown).rising().filter(digit => {
+      term.unknown is :carry(_)
+        or not way.any(each => each.0.unknown is :letter(_) and each.1 == digit)
+    })
+
+    free.map(digit => way + [(term, digit)])
+  })
+}
+
+fn plain_findings(equation: Equation, board: Board) -> List<Fact>? {
+  ways = all_ways(equation.terms, board).filter(way => way.sum(each => each.0.factor * each.1) == 0)
+  if ways.is_empty() { return none }
+  var facts = List<Fact>()
+  for at, term in equation.terms {
+    var digits = digit_sets.empty
+    for way in ways { digits = digits.union(DigitSet.just(way[at].1)) }
+    if digits != board.digits(term.unknown) { facts.push(Fact { unknown: term.unknown, digits }) }
+  }
+
+  facts
+}
+
+test "an equation finds just what trying every way finds" (seed: u64) {
+  var rng = random.new(seed)
+  numbers = drawn_numbers(edit rng, 2 + rng.below(9), 10, 4)
+  sum = sum_of(numbers.map(number => disguised(number)).join(" "))
+
+  // Half of the letters are known. The other unknowns have a few digits, and mostly the true one.
+  var board = Board(sum)
+  answer = sum.letters.map(letter => Digit(Int(letter) - Int('A')))
+  for unknown in board.unknowns() {
+    var digits = DigitSet.just(true_digit(sum, answer, unknown))
+    if unknown is :carry(_) or rng.below(2) == 0 {
+      if rng.below(4) == 0 { digits = digit_sets.empty }
+      for _ in 0..1 + rng.below(6) { digits = digits.union(DigitSet.just(Digit(rng.below(10)))) }
+    }
+
+    board.write(Fact { unknown, digits })
+  }
+
+  for equation in all_of(sum).filter(each => each.effort(board) is not none) {
+    expect equation.findings(board) == plain_findings(equation, board)
+  }
 }
