@@ -4,8 +4,10 @@ import ./puzzles { WordSum }
 import ./sums { max_addends }
 import ./words { Word }
 
+pub type TypedSum = WordSum where 2 <= it.addends.size <= max_addends
+
 // `sum` has its addends as they were typed, and is none if the line isn't a sum.
-pub data Pick { line_number: Int, sum: WordSum? }
+pub data Pick { line_number: Int, sum: TypedSum? }
 
 // Every line is a pick, unless it's blank but for a comment.
 pub fn parse(text: Str) -> List<Pick> {
@@ -18,12 +20,12 @@ pub fn parse(text: Str) -> List<Pick> {
   all
 }
 
-fn sum_of(line: Str) -> WordSum? {
+fn sum_of(line: Str) -> TypedSum? {
   (left, right) = without_remark(without_number(line)).cut('=')
   total = try word_of(try right)
   var addends = List<Word>()
   for entry in left.split('+') { addends.push(try word_of(entry)) }
-  if 2 <= addends.size <= max_addends { WordSum { addends, total } } else { none }
+  TypedSum.of(WordSum { addends, total })
 }
 
 fn word_of(entry: Str) -> Word? { words.spelling_of(unicode.trim(entry)) }

@@ -55,6 +55,8 @@ pub spec fn Sum.is_solved_by(self, digits: [Digit]) -> Bool {
 pub fn Sum.of(addends: [Word], total: Word) -> Sum? {
   require 2 <= addends.size <= max_addends, every word in addends { word.size <= total.size }
 
+  claim if result is none { has_too_many_letters(addends, total) }
+
   // The sum has exactly the words that it was given, letter for letter.
   claim if result is some(sum) { sum.addend_words() == addends and sum.total_word() == total }
   claim if result is some(sum) {
@@ -84,6 +86,14 @@ pub spec fn Sum.total_word(self) -> Word { @word_of(@total) }
 
 pub spec fn appears_in(letter: Char, addends: [Word], total: Word) -> Bool {
   total.has(letter) or any word in addends { word.has(letter) }
+}
+
+pub spec fn has_too_many_letters(addends: [Word], total: Word) -> Bool {
+  any letters: List<Char> {
+    letters.size > 10
+      and all_differ(letters)
+      and every letter in letters { appears_in(letter, addends, total) }
+  }
 }
 
 fn letters_from_left(addends: [Word], total: Word) -> List<Char> {

@@ -1,9 +1,10 @@
 // Decides whether a picked line is a puzzle, and if it isn't, why not.
+import ./ciphers { has_solution }
 import ./looks
-import ./picks { Pick }
+import ./picks { Pick, TypedSum }
 import ./puzzles { Puzzle, WordSum }
 import ./solutions
-import ./sums { Digit, Sum }
+import ./sums { Digit, Sum, appears_in }
 import ./words { Word }
 
 // A line is blamed for the first of these that applies.
@@ -16,29 +17,93 @@ pub type Fault =
 
 pub type Verdict = good(Puzzle) | bad(Fault)
 
+pub spec fn is_good(pick: Pick, list: Set<Word>) -> Bool {
+  pick.sum is some(typed)
+    and is_listed(typed, list)
+    and ciphers.is_puzzle(typed.addends, typed.total)
+}
+
+pub spec fn is_listed(typed: WordSum, list: Set<Word>) -> Bool {
+  list.has(typed.total) and every word in typed.addends { list.has(word) }
+}
+
+// The fault is true of the line, and none before it is.
+pub spec fn Fault.is_first_of(self, pick: Pick, list: Set<Word>) -> Bool {
+  typed = pick.sum else return self is :not_a_sum
+  is_legible = ciphers.is_legible(typed.addends, typed.total)
+  match self {
+    :not_a_sum => false
+    :not_listed(word) => not list.has(word) and (word == typed.total or typed.addends.has(word))
+    :look_alikes => is_listed(typed, list) and not is_legible
+    :no_solution =>
+      is_listed(typed, list) and is_legible and not has_solution(typed.addends, typed.total)
+    :several_solutions(sum, first, second) => is_listed(typed, list)
+      and is_legible
+      and lays_out(sum, typed)
+      and first != second
+      and sum.is_solved_by(first)
+      and sum.is_solved_by(second)
+  }
+}
+
+spec fn lays_out(sum: Sum, typed: WordSum) -> Bool {
+  sum.total_word() == typed.total and is_permutation(sum.addend_words(), typed.addends)
+}
+
 pub fn judge(pick: Pick, list: Set<Word>) -> Verdict {
+  claim (result is :good(_)) == is_good(pick, list)
+  claim if result is :good(puzzle) { pick.sum is some(typed) and puzzle.poses(typed) }
+  claim if result is :bad(fault) { fault.is_first_of(pick, list) }
+
   typed = pick.sum else return :bad(:not_a_sum)
   rows = typed.addends + [typed.total]
   if rows.first_where(word => not list.has(word)) is some(word) { return :bad(:not_listed(word)) }
-  if not is_legible(rows) { return :bad(:look_alikes) }
+  if not looks_distinct(typed) { return :bad(:look_alikes) }
   sum = laid_out(typed) else return :bad(:no_solution)
+  proof ciphers.order_changes_nothing(typed.addends, sum.addend_words(), typed.total)
+  proof ciphers.same_looks(sum)
   if Puzzle.of(sum) is some(puzzle) { return :good(puzzle) }
   match solutions.find(sum) {
-    :impossible => :bad(:no_solution)
+    :impossible => {
+      proof ciphers.no_answer(sum)
+      :bad(:no_solution)
+    }
     :several(first, second) => :bad(:several_solutions(sum, first, second))
     :one(_) => panic("a legible sum with one solution is a puzzle")
   }
 }
 
-fn is_legible(rows: [Word]) -> Bool {
-  looks.can_tell_apart(Set.of(rows.flat_map(word => word)).keys())
+fn looks_distinct(typed: WordSum) -> Bool {
+  claim result == ciphers.is_legible(typed.addends, typed.total)
+
+  letters = Set.of(typed.addends.flat_map(word => word) + typed.total).keys()
+  prove every letter: Char {
+    letters.has(letter) == appears_in(letter, typed.addends, typed.total)
+  }
+
+  looks.can_tell_apart(letters)
 }
 
 // Longer addends go on top, as in the search. Returns none if an addend is longer than the total,
 // or there are more letters than digits.
-fn laid_out(typed: WordSum) -> Sum? {
-  if typed.addends.any(word => word.size > typed.total.size) { return none }
-  Sum.of(typed.addends.sorted_by(word => -word.size), typed.total)
+fn laid_out(typed: TypedSum) -> Sum? {
+  claim if result is some(sum) { lays_out(sum, typed) }
+  claim if result is none { not has_solution(typed.addends, typed.total) }
+
+  if typed.addends.any(word => word.size > typed.total.size) {
+    prove not has_solution(typed.addends, typed.total) by {
+      if has_solution(typed.addends, typed.total) {
+        ciphers.no_addend_is_too_long(typed.addends, typed.total)
+      }
+    }
+
+    return none
+  }
+
+  addends = typed.addends.sorted_by(word => -word.size)
+  proof ciphers.order_changes_nothing(typed.addends, addends, typed.total)
+  proof ciphers.too_many_letters_for(addends, typed.total)
+  Sum.of(addends, typed.total)
 }
 
 // This follows "line N".

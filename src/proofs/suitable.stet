@@ -91,3 +91,32 @@ pub proof fn order_is_ignored(addends: [Word], reordered: [Word], total: Word) {
     cipher.solves(addends, total) == cipher.solves(reordered, total)
   }
 }
+
+pub proof fn too_many_letters_for(addends: [Word], total: Word) {
+  claim if sums.has_too_many_letters(addends, total) { not has_solution(addends, total) }
+
+  prove every letters: List<Char> {
+    if letters.size > 10
+        and all_differ(letters)
+        and letters.all(letter => appears_in(letter, addends, total)) {
+      not has_solution(addends, total)
+    }
+  } by {
+    too_many_letters(addends, total, letters)
+  }
+}
+
+pub proof fn order_changes_nothing(addends: [Word], reordered: [Word], total: Word) {
+  require is_permutation(reordered, addends)
+  claim has_solution(addends, total) == has_solution(reordered, total)
+  claim solutions_agree(addends, total) == solutions_agree(reordered, total)
+  claim is_legible(addends, total) == is_legible(reordered, total)
+
+  prove every letter: Char {
+    appears_in(letter, addends, total) == appears_in(letter, reordered, total)
+  }
+
+  prove every cipher: Cipher {
+    cipher.solves(addends, total) == cipher.solves(reordered, total)
+  }
+}
