@@ -122,11 +122,22 @@ spec fn is_picked(all: [keys.Key]) -> Bool {
   }
 }
 
+spec fn has_no_good_sum(options: Options) -> Bool {
+  any read_list returned list {
+    every sum: WordSum {
+      not sum.is_good_for(list.words, options.request().most_addends)
+    }
+  }
+}
+
 spec fn is_wanted(all: [keys.Key], options: Options) -> Bool {
   if options.sums is none { is_selected(all, options) } else { is_picked(all) }
 }
 
 fn searched_keys(options: Options) -> List<keys.Key> {
+  claim if succeeds { is_selected(result, options) }
+  claim if fails :nothing_found(_) and options.grade is none { has_no_good_sum(options) }
+
   list = read_list(options)
   selected = Selection(list.words, options.request())
   tell(summary(list.words.size, selected))
@@ -141,6 +152,9 @@ fn searched_keys(options: Options) -> List<keys.Key> {
 }
 
 fn picked_keys(path: Path, options: Options) -> List<keys.Key> {
+  claim if succeeds { is_picked(result) }
+  claim never fails :nothing_found(_)
+
   unused = options.search_options()
   if not unused.is_empty() {
     fail Failure.bad_input("--sums can't be used with {notation.listed(unused, "or")}")
@@ -163,15 +177,12 @@ fn run(options: Options) {
   claim before svg_page.render(_, all, _) { is_wanted(all, options) }
   claim before text_page.render(_, all, _) { is_wanted(all, options) }
 
+  // A bad pick, or any other input that's refused, makes no page.
+  claim if fails :bad_input(_) { io.save_or_print never called }
+
   // If it says that the list yields no puzzle, that's true, and it makes no page.
   claim if fails :nothing_found(_) { io.save_or_print never called }
-  claim if fails :nothing_found(_) and options.grade is none {
-    any read_list returned list {
-      every sum: WordSum {
-        not sum.is_good_for(list.words, options.request().most_addends)
-      }
-    }
-  }
+  claim if fails :nothing_found(_) and options.grade is none { has_no_good_sum(options) }
 
   all = if options.sums is some(file) {
     picked_keys(file.path(), options)

@@ -3,30 +3,139 @@ import parallel
 import ./keys { Key }
 import ./picks { Pick }
 import ./puzzles { Puzzle, WordSum }
+import ./sums { max_addends }
 import ./verdicts { Fault }
 import ./words { Word }
 
 pub data BadLine { number: Int, fault: Fault }
 pub data Refusal { bad_lines: List<BadLine> }
 
-// Returns the keys in the page's order, or fails if any line is bad.
+// Whether the line is this sum, in any order of its addends.
+spec fn asks_for(pick: Pick, sum: WordSum) -> Bool {
+  pick.sum is some(typed)
+    and typed.total == sum.total
+    and is_permutation(typed.addends, sum.addends)
+}
+
+spec fn is_good(pick: Pick, list: [Word]) -> Bool {
+  pick.sum is some(typed) and typed.is_good_for(list, max_addends)
+}
+
+// Returns the keys in the page's order.
 pub fn keys_for(all: [Pick], list: [Word]) -> List<Key> {
+  // It fails just when a line is bad, and then it names every bad line and no other.
+  claim succeeds == every pick in all { is_good(pick, list) }
+  claim if fails Refusal { bad_lines } {
+    bad_lines.map(line => line.number)
+      == all.filter(pick => not is_good(pick, list)).map(pick => pick.line_number)
+  }
+
+  // The page has each picked sum once and no other, and its counts of trials never fall.
+  claim if succeeds {
+    every sum: WordSum {
+      result.count(key => key.puzzle.poses(sum)) == Int(all.any(pick => asks_for(pick, sum)))
+    }
+  }
+
+  claim if succeeds { (result.size > 0) == (all.size > 0) }
+  claim if succeeds {
+    every i in 1..result.size { result[i - 1].trial_count <= result[i].trial_count }
+  }
+
+  good = puzzles_for(all, list)
+  distinct = without_repeats(all, good)
+  worked = parallel.map(distinct, puzzle => Key(puzzle))
+  prove worked.map(key => key.puzzle) == distinct
+  worked.sorted_by(key => key.trial_count)
+}
+
+spec fn are_posed_by(all: [Pick], good: [Puzzle]) -> Bool {
+  good.size == all.size
+    and every at, pick in all { pick.sum is some(typed) and good[at].poses(typed) }
+}
+
+fn puzzles_for(all: [Pick], list: [Word]) -> List<Puzzle> {
+  claim succeeds == every pick in all { is_good(pick, list) }
+  claim if succeeds { are_posed_by(all, result) }
+  claim if fails Refusal { bad_lines } {
+    bad_lines.map(line => line.number)
+      == all.filter(pick => not is_good(pick, list)).map(pick => pick.line_number)
+  }
+
   listed = Set.of(list)
   judged = parallel.map(all, pick => verdicts.judge(pick, listed))
-  var good = List<Puzzle>(), bad_lines = List<BadLine>(), seen = Set<WordSum>()
+  var good = List<Puzzle>(), bad_lines = List<BadLine>()
   for at, pick in all {
+    invariant bad_lines.map(line => line.number)
+      == all[..at].filter(each => not is_good(each, list)).map(each => each.line_number)
+    invariant if bad_lines.is_empty() { are_posed_by(all[..at], good) }
+
     match judged[at] {
+      :good(puzzle) => good.push(puzzle)
       :bad(fault) => bad_lines.push(BadLine { number: pick.line_number, fault })
-      :good(puzzle) => {
-        typed = pick.sum else panic("a good line is a sum")
-        if seen.add(in_fixed_order(typed)) { good.push(puzzle) }
-      }
     }
   }
 
   if not bad_lines.is_empty() { fail Refusal { bad_lines } }
-  parallel.map(good, puzzle => Key(puzzle)).sorted_by(key => key.trial_count)
+  good
 }
 
+// `good` has the puzzle of each pick. The first of each sum is kept.
+fn without_repeats(all: [Pick], good: [Puzzle]) -> List<Puzzle> {
+  proved require are_posed_by(all, good)
+  claim (result.size > 0) == (all.size > 0)
+  claim every sum: WordSum {
+    result.count(puzzle => puzzle.poses(sum)) == Int(all.any(pick => asks_for(pick, sum)))
+  }
+
+  var kept = List<Puzzle>(), seen = Set<WordSum>()
+  for at, pick in all {
+    invariant every sum: WordSum {
+      kept.count(puzzle => puzzle.poses(sum)) == Int(all[..at].any(each => asks_for(each, sum)))
+    }
+
+    invariant every fixed: WordSum {
+      seen.has(fixed) == (is_in_order(fixed) and all[..at].any(each => asks_for(each, fixed)))
+    }
+
+    typed = pick.sum else panic("a good line is a sum")
+    fixed_sum = in_fixed_order(typed)
+    proof same_sum(all[..at], pick, good[at], fixed_sum)
+    prove every sum: WordSum {
+      all[..at + 1].any(each => asks_for(each, sum))
+        == (all[..at].any(each => asks_for(each, sum)) or asks_for(pick, sum))
+    }
+
+    if seen.add(fixed_sum) { kept.push(good[at]) }
+  }
+
+  kept
+}
+
+proof fn same_sum(earlier: [Pick], pick: Pick, puzzle: Puzzle, fixed: WordSum) {
+  require pick.sum is some(typed) and puzzle.poses(typed), asks_for(pick, fixed)
+  claim every sum: WordSum { puzzle.poses(sum) == asks_for(pick, sum) }
+  claim every sum: WordSum {
+    if asks_for(pick, sum) {
+      earlier.any(each => asks_for(each, sum)) == earlier.any(each => asks_for(each, fixed))
+    }
+  }
+}
+
+spec fn is_in_order(sum: WordSum) -> Bool { sum.addends.sorted((a, b) => a < b) }
+
 // It's the same for every order of the same addends.
-fn in_fixed_order(sum: WordSum) -> WordSum { WordSum { ..sum, addends: sum.addends.sorted() } }
+fn in_fixed_order(sum: WordSum) -> WordSum {
+  claim result.total == sum.total
+    and is_permutation(result.addends, sum.addends)
+    and is_in_order(result)
+  claim every other: WordSum {
+    if other.total == sum.total
+        and is_permutation(other.addends, sum.addends)
+        and is_in_order(other) {
+      other == result
+    }
+  }
+
+  WordSum { ..sum, addends: sum.addends.sorted() }
+}
