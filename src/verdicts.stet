@@ -60,7 +60,7 @@ pub fn judge(pick: Pick, list: Set<Word>) -> Verdict {
   if rows.first_where(word => not list.has(word)) is some(word) { return :bad(:not_listed(word)) }
   if not looks_distinct(typed) { return :bad(:look_alikes) }
   sum = laid_out(typed) else return :bad(:no_solution)
-  proof ciphers.order_changes_nothing(typed.addends, sum.addend_words(), typed.total)
+  proof ciphers.order_is_ignored(typed.addends, sum.addend_words(), typed.total)
   proof ciphers.same_looks(sum)
   if Puzzle.of(sum) is some(puzzle) { return :good(puzzle) }
   match solutions.find(sum) {
@@ -101,7 +101,7 @@ fn laid_out(typed: TypedSum) -> Sum? {
   }
 
   addends = typed.addends.sorted_by(word => -word.size)
-  proof ciphers.order_changes_nothing(typed.addends, addends, typed.total)
+  proof ciphers.order_is_ignored(typed.addends, addends, typed.total)
   proof ciphers.too_many_letters_for(addends, typed.total)
   Sum.of(addends, typed.total)
 }

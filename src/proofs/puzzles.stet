@@ -111,9 +111,7 @@ proof fn one_order_is_enough(plan: Plan) {
     )
   } by {
     if is_permutation(plan.addends, sum.addends) {
-      if is_puzzle(plan.addends, plan.total) {
-        ciphers.order_is_ignored(plan.addends, sum.addends, plan.total)
-      }
+      ciphers.order_is_ignored(plan.addends, sum.addends, plan.total)
     }
   }
 }

@@ -79,19 +79,6 @@ pub proof fn too_many_letters(addends: [Word], total: Word, letters: [Char]) {
   }
 }
 
-pub proof fn order_is_ignored(addends: [Word], reordered: [Word], total: Word) {
-  require is_permutation(reordered, addends), is_puzzle(addends, total)
-  claim is_puzzle(reordered, total)
-
-  prove every letter: Char {
-    appears_in(letter, addends, total) == appears_in(letter, reordered, total)
-  }
-
-  prove every cipher: Cipher {
-    cipher.solves(addends, total) == cipher.solves(reordered, total)
-  }
-}
-
 pub proof fn too_many_letters_for(addends: [Word], total: Word) {
   claim if sums.has_too_many_letters(addends, total) { not has_solution(addends, total) }
 
@@ -106,11 +93,12 @@ pub proof fn too_many_letters_for(addends: [Word], total: Word) {
   }
 }
 
-pub proof fn order_changes_nothing(addends: [Word], reordered: [Word], total: Word) {
+pub proof fn order_is_ignored(addends: [Word], reordered: [Word], total: Word) {
   require is_permutation(reordered, addends)
   claim has_solution(addends, total) == has_solution(reordered, total)
   claim solutions_agree(addends, total) == solutions_agree(reordered, total)
   claim is_legible(addends, total) == is_legible(reordered, total)
+  claim is_puzzle(addends, total) == is_puzzle(reordered, total)
 
   prove every letter: Char {
     appears_in(letter, addends, total) == appears_in(letter, reordered, total)
