@@ -61,7 +61,6 @@ pub fn judge(pick: Pick, list: Set<Word>) -> Verdict {
   if not looks_distinct(typed) { return :bad(:look_alikes) }
   sum = laid_out(typed) else return :bad(:no_solution)
   proof ciphers.order_is_ignored(typed.addends, sum.addend_words(), typed.total)
-  proof ciphers.same_looks(sum)
   if Puzzle.of(sum) is some(puzzle) { return :good(puzzle) }
   match solutions.find(sum) {
     :impossible => {
@@ -101,7 +100,6 @@ fn laid_out(typed: TypedSum) -> Sum? {
   }
 
   addends = typed.addends.sorted_by(word => -word.size)
-  proof ciphers.order_is_ignored(typed.addends, addends, typed.total)
   proof ciphers.too_many_letters_for(addends, typed.total)
   Sum.of(addends, typed.total)
 }
