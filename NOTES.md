@@ -1,7 +1,7 @@
 # Notes
 
 ## Open questions
-None.
+- Should `--used` apply to picks too? The ticket doesn't mention `--sums`. For now, a pick that's in the file of used sums is a bad line, so there's no page, which keeps both rule 9 and rule 12. To print the answers to sums that are already in that file, leave `--used` off.
 
 ## Rules that must always hold
 1. Every sum on the page has exactly one solution, in which different letters are different digits and no word begins with zero. Different letters look different.
@@ -13,8 +13,11 @@ None.
 7. Nothing that I write in a comment changes the page.
 8. No line of the key, and no answer, is cut off at the edge of the page.
 9. When I pick, the page has every sum that I picked and no other, or else there's no page and I'm told why.
-10. The same list, picks and options give the same sums under the same numbers in every part.
+10. The same list, picks, used sums and options give the same sums under the same numbers in every part.
 11. The `sums` part gives away no answer, even in the SVG's source.
+12. A sum that's in my file of used sums is never on the page.
+13. A sum that isn't in that file is never passed over as used.
+14. The program never saves over that file or adds to it.
 
 ## Other rules
 - Reasoning is working through one column, or two nearby ones in which two letters cancel, with at most three letters still unknown. So is crossing off digits that one or two letters have used up, and placing a digit that only one of ten letters can take. Anything more is a trial. That makes SEND + MORE = MONEY easy.
@@ -30,13 +33,18 @@ None.
 - Every wrong case counts as a trial, even inside another trial, but the last case left doesn't. The solver looks one guess ahead to keep the count low, so it isn't always the least possible.
 - Among searched sums with equal trials, those of different words come first, and then those with fewer steps.
 - The grades take turns to fill a searched page. Each offers its best-ranked sums first, but holds back any that shares a word with one that it has already offered.
-- If there are fewer sums than `--count`, the page has them all. No other grade stands in for the one asked for.
+- If there are fewer unused sums than `--count`, the page has them all. No other grade stands in for the one asked for.
+- Used sums are taken out before the grades take turns, so they hold back no sum that shares a word with them.
+- If the list yields sums of the grade asked for, but all are used, the program says that, and not that it yields none. It exits with 1, and makes no page.
 - The page is as wide as A4, and each part is as long as it needs. A long title stays on one line, and is made smaller to fit.
 - A long answer goes on to further rows, and is made smaller only if one of its words nearly fills a row.
 - A count of the sums tried and found, or of the different sums picked, goes to standard error.
-- The page is never saved over the word list, whether that's named or redirected with `<`. The program can't tell which file a pipe's words came from.
+- The page is never saved over the word list, whether that's named or redirected with `<`. The program can't tell which file a pipe's words came from, and doesn't check where `>` or `>>` sends a printed page.
 - A list or a file of picks that isn't UTF-8 is refused whole, even if its only such character is in a comment.
 - A picked line with an entry that isn't all letters, such as `mon-ey` or `1085`, "isn't a sum". A word that's left out of the list for another reason "isn't in the list". Of several missing words, the first one typed is named.
 - A picked line may have one remark, whose brackets have to pair up. So two pasted sums on one line aren't a sum.
 - A comment is taken off a picked line before its remark is, so `(see #3)` leaves an open bracket, and the line isn't a sum. A comma just before the # goes with the comment.
 - "Line N" counts blank lines and comments too. A bad sum that's picked twice is reported twice.
+- A line of the file of used sums is a sum just when it would be one as a pick. So a page's title, a line of its answers and a sum of eleven addends aren't sums.
+- The file of used sums is read first. If it's refused, nothing is said of the list or the picks.
+- With `--sums`, the summary has no count of used sums.
