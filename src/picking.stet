@@ -1,7 +1,7 @@
 // From the editor's picks to the keys that go on the page, and the rules that those have to keep.
 import parallel
 import ./keys { Key }
-import ./picks { Pick }
+import ./picks { Pick, asks_for, in_fixed_order, is_in_order }
 import ./puzzles { Puzzle, WordSum }
 import ./sums { max_addends }
 import ./verdicts { Fault }
@@ -9,13 +9,6 @@ import ./words { Word }
 
 pub data BadLine { number: Int, fault: Fault }
 pub data Refusal { bad_lines: List<BadLine> }
-
-// Whether the line is this sum, in any order of its addends.
-spec fn asks_for(pick: Pick, sum: WordSum) -> Bool {
-  pick.sum is some(typed)
-    and typed.total == sum.total
-    and is_permutation(typed.addends, sum.addends)
-}
 
 spec fn is_good(pick: Pick, list: [Word]) -> Bool {
   pick.sum is some(typed) and typed.is_good_for(list, max_addends)
@@ -120,22 +113,4 @@ proof fn same_sum(earlier: [Pick], pick: Pick, puzzle: Puzzle, fixed: WordSum) {
       earlier.any(each => asks_for(each, sum)) == earlier.any(each => asks_for(each, fixed))
     }
   }
-}
-
-spec fn is_in_order(sum: WordSum) -> Bool { sum.addends.sorted((a, b) => a < b) }
-
-// It's the same for every order of the same addends.
-fn in_fixed_order(sum: WordSum) -> WordSum {
-  claim result.total == sum.total
-    and is_permutation(result.addends, sum.addends)
-    and is_in_order(result)
-  claim every other: WordSum {
-    if other.total == sum.total
-        and is_permutation(other.addends, sum.addends)
-        and is_in_order(other) {
-      other == result
-    }
-  }
-
-  WordSum { ..sum, addends: sum.addends.sorted() }
 }

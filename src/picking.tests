@@ -35,12 +35,6 @@ test "each pick is shown once, as first typed, by its trials and then in the fil
   expect shown(all.map(typed => typed.line).join("\n")) == expected
 }
 
-test "sums that differ only in how often a word is added, or in their total, are different" {
-  all = picks.parse("a + a + a + b = c\na + a + b + b = c\na + a + a + b = d\nb + a + a + a = c")
-  fixed = all.filter_map(pick => pick.sum).map(sum => in_fixed_order(sum))
-  expect fixed.map(sum => fixed.find(sum)) == [0, 1, 2, 0]
-}
-
 test "every bad line is refused, in order, even if it's been seen before" {
   text =
     "coat + hat = boots\nice + ski = skis\n\n# more\noops\ncoat + hat = boots\nice + ski = skis"
