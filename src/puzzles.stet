@@ -74,6 +74,15 @@ pub spec fn Puzzle.poses(self, sum: WordSum) -> Bool {
   @sum.total_word() == sum.total and is_permutation(@sum.addend_words(), sum.addends)
 }
 
+pub fn Puzzle.word_sum(self) -> WordSum {
+  claim result.addends == @sum.addend_words() and result.total == @sum.total_word()
+
+  WordSum {
+    addends: @sum.addends.map(row => row.map(letter => @sum.letters[letter])),
+    total: @sum.total.map(letter => @sum.letters[letter]),
+  }
+}
+
 pub spec fn Harvest.copies_of(self, sum: WordSum) -> Int {
   @puzzles.count(puzzle => puzzle.poses(sum))
 }
