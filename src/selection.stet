@@ -3,6 +3,7 @@ import ./keys { Key }
 import ./puzzles { AddendCount, WordSum }
 import ./ranking { Grade, Graded, PuzzleCount, copies_in }
 import ./sums { all_differ }
+import ./used_sums { UsedSums }
 import ./words { Word }
 
 pub data Request { most_addends: AddendCount, grade: Grade?, count: PuzzleCount }
@@ -12,9 +13,11 @@ pub fn Request.wants(self, grade: Grade) -> Bool { @grade is none or @grade == g
 pub type Selection {
   pub readonly list: ProofOnly<List<Word>>,
   pub readonly request: Request,
+  pub readonly used: ProofOnly<UsedSums>,
   pub readonly tried: Int,
   pub readonly found: List<Graded>,
-  pub readonly keys: List<Key>,  // in the page's order
+  pub readonly unused: List<Graded>,  // those of `found` that the page is chosen from
+  pub readonly keys: List<Key>,       // in the page's order
 }
   // Each good sum of the list was found once, and no other was.
   claim every sum: WordSum {
@@ -26,10 +29,20 @@ pub type Selection {
     @keys.count(key => key.puzzle.poses(sum)) <= Int(sum.is_good_for(@list, @request.most_addends))
   }
 
-  // It has as many as were asked for, or else all that there are, and shows no other grade.
+  // A good sum is passed over just when it's in the file of used sums.
+  claim every sum: WordSum {
+    copies_in(@unused, sum) == if @used.lists(sum) { 0 } else { copies_in(@found, sum) }
+  }
+
+  // No sum in that file is on the page.
+  claim every key in @keys {
+    every line in @used.lines { not (line.sum is some(typed) and key.puzzle.poses(typed)) }
+  }
+
+  // It has as many as were asked for, or else all that are unused, and shows no other grade.
   claim match @request.grade {
-    none => @keys.size == min(@request.count, @found.size)
-    some(grade) => @keys.size == min(@request.count, @found.count(each => each.grade() == grade))
+    none => @keys.size == min(@request.count, @unused.size)
+    some(grade) => @keys.size == min(@request.count, @unused.count(each => each.grade() == grade))
       and every key in @keys { key.grade == grade }
   }
 
@@ -39,15 +52,20 @@ pub type Selection {
       and Int(@keys[i - 1].grade) <= Int(@keys[i].grade)
   }
 
-pub fn Selection.new(list: [Word], request: Request) -> Selection {
+pub fn Selection.new(
+  list: [Word],
+  request: Request,
+  used: UsedSums = UsedSums.empty(),
+) -> Selection {
   proved require all_differ(list)
-  claim result.list == list and result.request == request
+  claim result.list == list and result.request == request and result.used == used
 
   harvest = puzzles.search(list, request.most_addends)
   found = ranking.grade_all(harvest.puzzles)
+  unused = found.filter(each => not used.has(each.puzzle))
   wanted = Grade.all.filter(grade => request.wants(grade))
   prove every grade: Grade { wanted.has(grade) == request.wants(grade) }
-  chosen = ranking.choose(found, wanted, request.count)
+  chosen = ranking.choose(unused, wanted, request.count)
   worked = keys.work_out(chosen)
   prove worked.map(key => key.puzzle) == chosen.map(graded => graded.puzzle)
   prove every sum: WordSum { copies_in(found, sum) == harvest.copies_of(sum) }
@@ -55,5 +73,16 @@ pub fn Selection.new(list: [Word], request: Request) -> Selection {
     worked.count(key => key.puzzle.poses(sum)) == copies_in(chosen, sum)
   }
 
-  Selection { list: proof_only(list), request, tried: harvest.tried, found, keys: worked }
+  Selection {
+    list: proof_only(list),
+    request,
+    used: proof_only(used),
+    tried: harvest.tried,
+    found,
+    unused,
+    keys: worked,
+  }
 }
+
+// How many of the sums that were found are in the file, whatever their grade.
+pub fn Selection.used_count(self) -> Int { @found.size - @unused.size }
