@@ -11,6 +11,7 @@ import ./ranking { Grade, PuzzleCount }
 import ./selection { Request, Selection }
 import ./svg_page
 import ./text_page
+import ./used_sums { UsedSums }
 import ./words
 import ./keys
 
@@ -25,6 +26,7 @@ data Options {
   part: Part = :all,  // which part of the page to make
   title: Text = "Sums Spelled in Words",  // the page's heading
   sums: cli.File?,  // use the sums in this file, one on each line, and don't search
+  used: cli.File?,  // keep the sums in this file off the page
   count: PuzzleCount?,  // put up to N sums on the page, 6 by default
   grade: Grade?,  // use only sums of this grade, and not a mix
   addends: AddendCount?,  // add up to N words in a sum, 2 by default
@@ -37,12 +39,13 @@ Options is cli.Cli {
   part as "--part",
   title as "-t --title",
   sums as "--sums",
+  used as "--used",
   count as "-n --count",
   grade as "-g --grade",
   addends as "-a --addends"
 }
 
-type Failure = nothing_found(Text) | bad_input(Text) | write_failed(Text)
+type Failure = nothing_found(Text) | all_used(Text) | bad_input(Text) | write_failed(Text)
 
 // The input's file may be named, or else standard input may be redirected from it.
 fn would_overwrite(input: Path?, options: Options) -> Bool {
@@ -79,14 +82,32 @@ fn read_picks(path: Path, options: Options) -> List<Pick> {
   all
 }
 
+fn read_used(options: Options) -> UsedSums {
+  claim if succeeds and options.used is none { result.lines == [] }
+
+  file = options.used else return UsedSums.empty()
+  lines = picks.parse(read_input(file.path(), "the file of used sums", options))
+  UsedSums.of(lines) catch refusal {
+    for number in refusal.line_numbers { tell("line {number} isn't a sum") }
+    count = refusal.line_numbers.size.with_noun("bad line", "bad lines")
+    fail Failure.bad_input("no page was made, as the file of used sums has {count}")
+  }
+}
+
 fn tally(all: [Grade]) -> Text {
   Grade.all.map(grade => "{all.count(each => each == grade).with_commas()} {grade.name}").join(", ")
 }
 
-fn summary(word_count: Int, selected: Selection) -> Text {
+fn summary(word_count: Int, selected: Selection, options: Options) -> Text {
   grades = selected.found.map(each => each.grade())
   tried = "{word_count.with_noun("word", "words")}, {selected.tried.with_noun("sum", "sums")} tried"
-  "{tried}, {grades.size.with_commas()} with exactly one solution ({tally(grades)})"
+  used = if options.used is none {
+    ""
+  } else {
+    ", {selected.used_count().with_commas()} already used"
+  }
+
+  "{tried}, {grades.size.with_commas()} with exactly one solution ({tally(grades)}){used}"
 }
 
 fn Options.request(self) -> Request {
@@ -102,11 +123,16 @@ fn Options.search_options(self) -> List<Text> {
   given
 }
 
-// These are all the keys that were selected for this list and these options, and there are some.
+// These are all the keys that were selected for these files and options, and there are some.
 spec fn is_selected(all: [keys.Key], options: Options) -> Bool {
   all.size > 0 and any read_list returned list {
-    any Selection.new returned selected {
-      selected.list == list.words and selected.request == options.request() and selected.keys == all
+    any read_used returned used {
+      any Selection.new returned selected {
+        selected.list == list.words
+          and selected.used.lines == used.lines
+          and selected.request == options.request()
+          and selected.keys == all
+      }
     }
   }
 }
@@ -130,6 +156,16 @@ spec fn has_no_good_sum(options: Options) -> Bool {
   }
 }
 
+spec fn has_only_used_sums(options: Options) -> Bool {
+  any read_list returned list {
+    any read_used returned used {
+      every sum: WordSum {
+        if sum.is_good_for(list.words, options.request().most_addends) { used.lists(sum) }
+      }
+    }
+  }
+}
+
 spec fn is_wanted(all: [keys.Key], options: Options) -> Bool {
   if options.sums is none { is_selected(all, options) } else { is_picked(all) }
 }
@@ -137,15 +173,21 @@ spec fn is_wanted(all: [keys.Key], options: Options) -> Bool {
 fn searched_keys(options: Options) -> List<keys.Key> {
   claim if succeeds { is_selected(result, options) }
   claim if fails :nothing_found(_) and options.grade is none { has_no_good_sum(options) }
+  claim if fails :all_used(_) and options.grade is none { has_only_used_sums(options) }
 
+  used = read_used(options)
   list = read_list(options)
-  selected = Selection(list.words, options.request())
-  tell(summary(list.words.size, selected))
+  request = options.request()
+  selected = Selection(list.words, request, used)
+  tell(summary(list.words.size, selected, options))
   if selected.keys.is_empty() {
     kind = options.grade.map(grade => "{grade.name} puzzle") else "puzzle"
-    fail Failure.nothing_found(
-      "this list yields no {kind}. More words or a larger --addends may help"
-    )
+    advice = "More words or a larger --addends may help"
+    if selected.found.any(each => request.wants(each.grade())) {
+      fail Failure.all_used("every {kind} that this list yields is already used. {advice}")
+    }
+
+    fail Failure.nothing_found("this list yields no {kind}. {advice}")
   }
 
   selected.keys
@@ -154,6 +196,7 @@ fn searched_keys(options: Options) -> List<keys.Key> {
 fn picked_keys(path: Path, options: Options) -> List<keys.Key> {
   claim if succeeds { is_picked(result) }
   claim never fails :nothing_found(_)
+  claim never fails :all_used(_)
 
   unused = options.search_options()
   if not unused.is_empty() {
@@ -184,6 +227,10 @@ fn run(options: Options) {
   claim if fails :nothing_found(_) { io.save_or_print never called }
   claim if fails :nothing_found(_) and options.grade is none { has_no_good_sum(options) }
 
+  // So it is if it says that every puzzle is used.
+  claim if fails :all_used(_) { io.save_or_print never called }
+  claim if fails :all_used(_) and options.grade is none { has_only_used_sums(options) }
+
   all = if options.sums is some(file) {
     picked_keys(file.path(), options)
   } else {
@@ -206,7 +253,7 @@ fn main() -> u8 {
   options = cli.read<Options>("wordsums") catch e { return cli.report(e) }
   run(options) catch failure {
     (exit_code, message) = match failure {
-      :nothing_found(why) => (u8(1), why)
+      :nothing_found(why) | :all_used(why) => (u8(1), why)
       :bad_input(why) => (u8(2), why)
       :write_failed(why) => (u8(3), why)
     }

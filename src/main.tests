@@ -393,3 +393,166 @@ test "a file of picks that can't be read, or has no sum, is refused" with scenar
     expect run_command("words.txt --sums latin") == refused("the file of picks isn't UTF-8 text")
   })
 }
+
+const february = "words.txt --used used.txt --format text --title February"
+
+const found_four =
+  "wordsums: 9 words, 144 sums tried, 4 with exactly one solution (3 easy, 1 medium, 0 hard)"
+
+fn with_used(used: Str, scene: fn()) {
+  with_tool(() => {
+    write_file("words.txt", "thaw hat north ice ski skis boots coat toast\n")
+    write_file("used.txt", used)
+    scene()
+    expect read_file("used.txt") == used
+  })
+}
+
+fn sums_page(lines: [Text]) -> Text {
+  """
+    February
+
+    Each letter stands for a digit. Within a sum, different letters are different digits, and no word begins with zero. Every sum has exactly one solution.
+
+    {lines.join("\n")}
+
+    """
+}
+
+fn answers_page(lines: [Text]) -> Text { "February\n\nAnswers\n\n{lines.join("\n")}\n" }
+
+test "a used sum is passed over, and its words can be in other sums" with scenarios {
+  with_used("1. ICE + SKI = SKIS  (easy, no trials)\n", () => {
+    expect run_command("{february} --part sums") == CommandResult {
+      stdout: sums_page([
+        "1. THAW + HAT = NORTH  (easy, no trials)",
+        "2. SKIS + SKI = TOAST  (easy, no trials)",
+        "3. BOOTS + COAT = TOAST  (medium, 1 trial)",
+      ]),
+      stderr: "{found_four}, 1 already used\n",
+    }
+  })
+}
+
+test "a used sum counts once, however often and in whatever order it's written" with scenarios {
+  with_used(
+    "# January\nhat+thaw=north  # the cover\n\nSki + Ice = Skis\nICE + SKI = SKIS\n",
+    () => {
+      expect run_command("{february} --count 2 --part answers") == CommandResult {
+        stdout: answers_page([
+          "1. SKIS + SKI = TOAST is 9629 + 962 = 10591",
+          "2. BOOTS + COAT = TOAST is 28830 + 9873 = 38703",
+        ]),
+        stderr: "{found_four}, 2 already used\n",
+      }
+    },
+  )
+}
+
+test "a used sum is counted whatever its grade" with scenarios {
+  with_used("ski + ice = skis\ncoat + boots = toast\n", () => {
+    expect run_command("{february} --grade easy --count 1 --part answers") == CommandResult {
+      stdout: answers_page(["1. THAW + HAT = NORTH is 9647 + 649 = 10296"]),
+      stderr: "{found_four}, 2 already used\n",
+    }
+  })
+}
+
+test "a used sum that wasn't found is neither reported nor counted" with scenarios {
+  with_used(
+    "send + more = money\nsnow + ice = frost\nice + skis = ski\n# thaw + hat = north\n",
+    () => {
+      expect run_command("{february} --part sums") == CommandResult {
+        stdout: sums_page([
+          "1. ICE + SKI = SKIS  (easy, no trials)",
+          "2. THAW + HAT = NORTH  (easy, no trials)",
+          "3. SKIS + SKI = TOAST  (easy, no trials)",
+          "4. BOOTS + COAT = TOAST  (medium, 1 trial)",
+        ]),
+        stderr: "{found_four}, 0 already used\n",
+      }
+    },
+  )
+}
+
+test "a sum that adds a word more often than a used one is another sum" with scenarios {
+  with_used("ten + forty + ten = sixty\nmore + ten = forty\n", () => {
+    write_file("words.txt", "forty ten sixty send more money\n")
+    result = run_command("{february} --addends 3 --part sums")
+    expect result.exit_code == 0 and result.stderr.ends_with(", 1 already used\n")
+    expect result.stdout == sums_page([
+      "1. SEND + MORE = MONEY  (easy, no trials)",
+      "2. SIXTY + TEN + TEN = FORTY  (medium, 1 trial)",
+      "3. MORE + TEN + TEN = FORTY  (medium, 3 trials)",
+    ])
+  })
+}
+
+test "a file of used sums may have no sum" with scenarios {
+  with_used(each("", "\n  # ice + ski = skis\n"), () => {
+    expect run_command("{february} --count 2 --part answers") == CommandResult {
+      stdout: answers_page([
+        "1. ICE + SKI = SKIS is 982 + 109 = 1091",
+        "2. BOOTS + COAT = TOAST is 28830 + 9873 = 38703",
+      ]),
+      stderr: "{found_four}, 0 already used\n",
+    }
+  })
+}
+
+test "every part, in either format, is as if the unused sums had been picked" with scenarios {
+  with_used("ski + ice = skis\nski + skis = toast\n", () => {
+    write_file("picks.txt", "thaw + hat = north\nboots + coat = toast\n")
+    options =
+      "words.txt --part {each(Part.all, :sums, :key, :answers).name} -f {each("svg", "text")}"
+    expect run_command("{options} --used used.txt -o page").exit_code == 0
+    expect read_file("page") == run_command("{options} --sums picks.txt").stdout
+  })
+}
+
+test "if every sum is used there's no page, and the list isn't said to yield none" with scenarios {
+  all = "ice + ski = skis\nthaw + hat = north\nskis + ski = toast\nboots + coat = toast\n"
+  with_used(all, () => {
+    (option, message) = each(
+      ("", "every puzzle that this list yields is already used"),
+      ("-g medium", "every medium puzzle that this list yields is already used"),
+      ("-g hard", "this list yields no hard puzzle"),
+    )
+
+    expect run_command("{february} {option} -o page") == CommandResult {
+      exit_code: 1,
+      stderr: "{found_four}, 4 already used\nwordsums: {message}. {advice}\n",
+    }
+
+    expect read_file("page") is none
+  })
+}
+
+test "each used line that isn't a sum is reported, and an earlier page is kept" with scenarios {
+  with_used("# January\nice + ski = skis\nthaw + hat north\n\nFebruary\n", () => {
+    write_file("page", "January")
+    expect run_command("{february} {each("", "-o page")}") == CommandResult {
+      exit_code: 2,
+      stderr: """
+        wordsums: line 3 isn't a sum
+        wordsums: line 5 isn't a sum
+        wordsums: no page was made, as the file of used sums has 2 bad lines
+
+        """,
+    }
+
+    expect read_file("page") == "January"
+  })
+}
+
+test "a file of used sums that can't be read, or would be overwritten, is refused" with scenarios {
+  with_used("ice + ski = skis\n", () => {
+    expect run_command("{february} --out used.txt")
+      == refused("the page would overwrite the file of used sums")
+    expect run_command("words.txt --used x --out x") == refused("\"x\": no such file or folder")
+    expect read_file("x") is none
+    write_file("latin", concat(["ice + ski = skis # ", [u8(0xe9)]]))
+    expect run_command("words.txt --used latin")
+      == refused("the file of used sums isn't UTF-8 text")
+  })
+}
