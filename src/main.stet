@@ -141,7 +141,7 @@ spec fn is_selected(all: [keys.Key], options: Options) -> Bool {
 spec fn is_picked(all: [keys.Key]) -> Bool {
   all.size > 0 and any read_list returned list {
     any read_picks returned picked {
-      any picking.keys_for(given, listed) returned worked {
+      any picking.keys_for(given, listed, _) returned worked {
         given == picked and listed == list.words and worked == all
       }
     }
@@ -198,14 +198,15 @@ fn picked_keys(path: Path, options: Options) -> List<keys.Key> {
   claim never fails :nothing_found(_)
   claim never fails :all_used(_)
 
-  unused = options.search_options()
-  if not unused.is_empty() {
-    fail Failure.bad_input("--sums can't be used with {notation.listed(unused, "or")}")
+  clashing = options.search_options()
+  if not clashing.is_empty() {
+    fail Failure.bad_input("--sums can't be used with {notation.listed(clashing, "or")}")
   }
 
+  used = read_used(options)
   picked = read_picks(path, options)
   list = read_list(options)
-  all = picking.keys_for(picked, list.words) catch refusal {
+  all = picking.keys_for(picked, list.words, used) catch refusal {
     for line in refusal.bad_lines { tell("line {line.number} {line.fault.description()}") }
     count = refusal.bad_lines.size.with_noun("bad line", "bad lines")
     fail Failure.bad_input("no page was made, as the file of picks has {count}")

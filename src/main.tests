@@ -556,3 +556,37 @@ test "a file of used sums that can't be read, or would be overwritten, is refuse
       == refused("the file of used sums isn't UTF-8 text")
   })
 }
+
+test "a pick that's already used is a bad line, unless it has another fault" with scenarios {
+  with_used("ice + ski = skis\ncoat + hat = boots\n", () => {
+    write_file("picks.txt", "thaw + hat = north\nSki + Ice = Skis\ncoat + hat = boots\n")
+    expect run_command("{february} --sums picks.txt") == CommandResult {
+      exit_code: 2,
+      stderr: """
+        wordsums: line 2 is already used
+        wordsums: line 3 has no solution
+        wordsums: no page was made, as the file of picks has 2 bad lines
+
+        """,
+    }
+  })
+}
+
+test "picks that aren't used make the page that they always did" with scenarios {
+  with_used("ice + ski = skis\n", () => {
+    write_file("picks.txt", "thaw + hat = north\nskis + ski = toast\n")
+    result = run_command("words.txt --sums picks.txt --used used.txt")
+    expect result.exit_code == 0 and result == run_command("words.txt --sums picks.txt")
+  })
+}
+
+test "the file of used sums is checked and kept when sums are picked, too" with scenarios {
+  with_used("oops\n", () => {
+    write_file("picks.txt", "thaw + hat = north\n")
+    expect run_command("{february} --sums picks.txt --out used.txt")
+      == refused("the page would overwrite the file of used sums")
+    result = run_command("{february} --sums picks.txt")
+    expect result.exit_code == 2 and result.stdout == ""
+    expect result.stderr.contains("line 1 isn't a sum")
+  })
+}

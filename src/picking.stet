@@ -4,23 +4,24 @@ import ./keys { Key }
 import ./picks { Pick, asks_for, in_fixed_order, is_in_order }
 import ./puzzles { Puzzle, WordSum }
 import ./sums { max_addends }
+import ./used_sums { UsedSums }
 import ./verdicts { Fault }
 import ./words { Word }
 
 pub data BadLine { number: Int, fault: Fault }
 pub data Refusal { bad_lines: List<BadLine> }
 
-spec fn is_good(pick: Pick, list: [Word]) -> Bool {
-  pick.sum is some(typed) and typed.is_good_for(list, max_addends)
+spec fn is_good(pick: Pick, list: [Word], used: UsedSums) -> Bool {
+  pick.sum is some(typed) and typed.is_good_for(list, max_addends) and not used.lists(typed)
 }
 
 // Returns the keys in the page's order.
-pub fn keys_for(all: [Pick], list: [Word]) -> List<Key> {
+pub fn keys_for(all: [Pick], list: [Word], used: UsedSums = UsedSums.empty()) -> List<Key> {
   // It fails just when a line is bad, and then it names every bad line and no other.
-  claim succeeds == every pick in all { is_good(pick, list) }
+  claim succeeds == every pick in all { is_good(pick, list, used) }
   claim if fails Refusal { bad_lines } {
     bad_lines.map(line => line.number)
-      == all.filter(pick => not is_good(pick, list)).map(pick => pick.line_number)
+      == all.filter(pick => not is_good(pick, list, used)).map(pick => pick.line_number)
   }
 
   // The page has each picked sum once and no other, and its counts of trials never fall.
@@ -35,7 +36,7 @@ pub fn keys_for(all: [Pick], list: [Word]) -> List<Key> {
     every i in 1..result.size { result[i - 1].trial_count <= result[i].trial_count }
   }
 
-  good = puzzles_for(all, list)
+  good = puzzles_for(all, list, used)
   distinct = without_repeats(all, good)
   worked = parallel.map(distinct, puzzle => Key(puzzle))
   prove worked.map(key => key.puzzle) == distinct
@@ -47,20 +48,20 @@ spec fn are_posed_by(all: [Pick], good: [Puzzle]) -> Bool {
     and every at, pick in all { pick.sum is some(typed) and good[at].poses(typed) }
 }
 
-fn puzzles_for(all: [Pick], list: [Word]) -> List<Puzzle> {
-  claim succeeds == every pick in all { is_good(pick, list) }
+fn puzzles_for(all: [Pick], list: [Word], used: UsedSums) -> List<Puzzle> {
+  claim succeeds == every pick in all { is_good(pick, list, used) }
   claim if succeeds { are_posed_by(all, result) }
   claim if fails Refusal { bad_lines } {
     bad_lines.map(line => line.number)
-      == all.filter(pick => not is_good(pick, list)).map(pick => pick.line_number)
+      == all.filter(pick => not is_good(pick, list, used)).map(pick => pick.line_number)
   }
 
   listed = Set.of(list)
-  judged = parallel.map(all, pick => verdicts.judge(pick, listed))
+  judged = parallel.map(all, pick => verdicts.judge(pick, listed, used))
   var good = List<Puzzle>(), bad_lines = List<BadLine>()
   for at, pick in all {
     invariant bad_lines.map(line => line.number)
-      == all[..at].filter(each => not is_good(each, list)).map(each => each.line_number)
+      == all[..at].filter(each => not is_good(each, list, used)).map(each => each.line_number)
     invariant if bad_lines.is_empty() { are_posed_by(all[..at], good) }
 
     match judged[at] {

@@ -5,6 +5,7 @@ import ./picks { Pick, TypedSum }
 import ./puzzles { Puzzle, WordSum }
 import ./solutions
 import ./sums { Digit, Sum, appears_in }
+import ./used_sums { UsedSums }
 import ./words { Word }
 
 // A line is blamed for the first of these that applies.
@@ -14,13 +15,15 @@ pub type Fault =
   | look_alikes
   | no_solution
   | several_solutions(Sum, List<Digit>, List<Digit>)
+  | already_used
 
 pub type Verdict = good(Puzzle) | bad(Fault)
 
-pub spec fn is_good(pick: Pick, list: Set<Word>) -> Bool {
+pub spec fn is_good(pick: Pick, list: Set<Word>, used: UsedSums) -> Bool {
   pick.sum is some(typed)
     and is_listed(typed, list)
     and ciphers.is_puzzle(typed.addends, typed.total)
+    and not used.lists(typed)
 }
 
 pub spec fn is_listed(typed: WordSum, list: Set<Word>) -> Bool {
@@ -28,7 +31,7 @@ pub spec fn is_listed(typed: WordSum, list: Set<Word>) -> Bool {
 }
 
 // The fault is true of the line, and none before it is.
-pub spec fn Fault.is_first_of(self, pick: Pick, list: Set<Word>) -> Bool {
+pub spec fn Fault.is_first_of(self, pick: Pick, list: Set<Word>, used: UsedSums) -> Bool {
   typed = pick.sum else return self is :not_a_sum
   is_legible = ciphers.is_legible(typed.addends, typed.total)
   match self {
@@ -43,6 +46,8 @@ pub spec fn Fault.is_first_of(self, pick: Pick, list: Set<Word>) -> Bool {
       and first != second
       and sum.is_solved_by(first)
       and sum.is_solved_by(second)
+    :already_used =>
+      is_listed(typed, list) and ciphers.is_puzzle(typed.addends, typed.total) and used.lists(typed)
   }
 }
 
@@ -50,10 +55,10 @@ spec fn lays_out(sum: Sum, typed: WordSum) -> Bool {
   sum.total_word() == typed.total and is_permutation(sum.addend_words(), typed.addends)
 }
 
-pub fn judge(pick: Pick, list: Set<Word>) -> Verdict {
-  claim (result is :good(_)) == is_good(pick, list)
+pub fn judge(pick: Pick, list: Set<Word>, used: UsedSums) -> Verdict {
+  claim (result is :good(_)) == is_good(pick, list, used)
   claim if result is :good(puzzle) { pick.sum is some(typed) and puzzle.poses(typed) }
-  claim if result is :bad(fault) { fault.is_first_of(pick, list) }
+  claim if result is :bad(fault) { fault.is_first_of(pick, list, used) }
 
   typed = pick.sum else return :bad(:not_a_sum)
   rows = typed.addends + [typed.total]
@@ -61,7 +66,10 @@ pub fn judge(pick: Pick, list: Set<Word>) -> Verdict {
   if not looks_distinct(typed) { return :bad(:look_alikes) }
   sum = laid_out(typed) else return :bad(:no_solution)
   proof ciphers.order_is_ignored(typed.addends, sum.addend_words(), typed.total)
-  if Puzzle.of(sum) is some(puzzle) { return :good(puzzle) }
+  if Puzzle.of(sum) is some(puzzle) {
+    return if used.has(puzzle) { :bad(:already_used) } else { :good(puzzle) }
+  }
+
   match solutions.find(sum) {
     :impossible => {
       proof ciphers.no_answer(sum)
@@ -115,5 +123,6 @@ pub fn Fault.description(self) -> Text {
       both = "{sum.in_digits(first)} or {sum.in_digits(second)}"
       "has more than one solution: {sum.in_letters()} could be {both}"
     }
+    :already_used => "is already used"
   }
 }
