@@ -1,0 +1,36 @@
+#!/bin/sh
+# Has the built program make one month's page after another, with one file of used sums.
+set -eu
+
+list=$(dirname "$0")/../lists/winter.txt
+sums() { "$PROGRAM" "$list" --part sums --format text "$@" 2> err | grep ' = '; }
+unnumbered() { sed 's/^[0-9]*\. //' "$@" | sort; }
+
+# Three issues and the rest have every sum once between them, with the grade that it had.
+: > used
+for count in 6 6 6 1000; do
+  sums --used used --count $count > month
+  grep -q ", $(grep -c . used) already used\$" err
+  cat month >> used
+done
+sums --count 1000 | unnumbered > all
+test "$(wc -l < all)" = 586
+unnumbered used | cmp - all
+
+# Half a million other sums change nothing, and nor does another order of the addends.
+seq 100000 599999 | tr 0-9 a-j | sed 's/.*/& + snow = frost/' > long
+sed '1d; s/\([A-Z]*\) + \([A-Z]*\)/\2 + \1/' used >> long
+test "$(sums --used long)" = "$(head -n 1 used)"
+grep -q ', 585 already used$' err
+
+# However --out names the file of used sums, it's kept.
+cp used original
+ln used hard
+ln -s used soft
+for out in used hard soft "$PWD/used"; do
+  code=0
+  "$PROGRAM" "$list" --used soft --out "$out" 2> err || code=$?
+  test "$code" = 2
+  grep -q 'would overwrite' err
+  cmp original "$out"
+done
