@@ -84,6 +84,9 @@ fn read_picks(path: Path, options: Options) -> List<Pick> {
 
 fn read_used(options: Options) -> UsedSums {
   claim if succeeds and options.used is none { result.lines == [] }
+  claim if succeeds and options.used is not none {
+    any picks.parse returned parsed { result.lines == parsed }
+  }
 
   file = options.used else return UsedSums.empty()
   lines = picks.parse(read_input(file.path(), "the file of used sums", options))
@@ -137,12 +140,14 @@ spec fn is_selected(all: [keys.Key], options: Options) -> Bool {
   }
 }
 
-// These are the keys for the picks and the list that were read, and there are some.
+// These are the keys for the picks, the list and the used sums that were read, and there are some.
 spec fn is_picked(all: [keys.Key]) -> Bool {
   all.size > 0 and any read_list returned list {
     any read_picks returned picked {
-      any picking.keys_for(given, listed, _) returned worked {
-        given == picked and listed == list.words and worked == all
+      any read_used returned used {
+        any picking.keys_for(given, listed, avoided) returned worked {
+          given == picked and listed == list.words and avoided.lines == used.lines and worked == all
+        }
       }
     }
   }
@@ -166,12 +171,18 @@ spec fn has_only_used_sums(options: Options) -> Bool {
   }
 }
 
+spec fn has_no_used_sum(all: [keys.Key]) -> Bool {
+  any read_used returned used {
+    every key in all { not used.has_line_for(key.puzzle) }
+  }
+}
+
 spec fn is_wanted(all: [keys.Key], options: Options) -> Bool {
   if options.sums is none { is_selected(all, options) } else { is_picked(all) }
 }
 
 fn searched_keys(options: Options) -> List<keys.Key> {
-  claim if succeeds { is_selected(result, options) }
+  claim if succeeds { is_selected(result, options) and has_no_used_sum(result) }
   claim if fails :nothing_found(_) and options.grade is none { has_no_good_sum(options) }
   claim if fails :all_used(_) and options.grade is none { has_only_used_sums(options) }
 
@@ -194,7 +205,7 @@ fn searched_keys(options: Options) -> List<keys.Key> {
 }
 
 fn picked_keys(path: Path, options: Options) -> List<keys.Key> {
-  claim if succeeds { is_picked(result) }
+  claim if succeeds { is_picked(result) and has_no_used_sum(result) }
   claim never fails :nothing_found(_)
   claim never fails :all_used(_)
 
@@ -220,6 +231,10 @@ fn picked_keys(path: Path, options: Options) -> List<keys.Key> {
 fn run(options: Options) {
   claim before svg_page.render(_, all, _) { is_wanted(all, options) }
   claim before text_page.render(_, all, _) { is_wanted(all, options) }
+
+  // Whether the sums were searched for or picked, none that's in the file of used sums is drawn.
+  claim before svg_page.render(_, all, _) { has_no_used_sum(all) }
+  claim before text_page.render(_, all, _) { has_no_used_sum(all) }
 
   // A bad pick, or any other input that's refused, makes no page.
   claim if fails :bad_input(_) { io.save_or_print never called }

@@ -31,15 +31,30 @@ pub fn keys_for(all: [Pick], list: [Word], used: UsedSums = UsedSums.empty()) ->
     }
   }
 
+  claim if succeeds {
+    every key in result { not used.has_line_for(key.puzzle) }
+  }
+
   claim if succeeds { (result.size > 0) == (all.size > 0) }
   claim if succeeds {
     every i in 1..result.size { result[i - 1].trial_count <= result[i].trial_count }
   }
 
   good = puzzles_for(all, list, used)
-  distinct = without_repeats(all, good)
-  worked = parallel.map(distinct, puzzle => Key(puzzle))
-  prove worked.map(key => key.puzzle) == distinct
+  prove every puzzle in good { not used.has_line_for(puzzle) }
+  keys_in_order(without_repeats(all, good))
+}
+
+fn keys_in_order(all: [Puzzle]) -> List<Key> {
+  claim result.size == all.size and every key in result { all.has(key.puzzle) }
+  claim every sum: WordSum {
+    result.count(key => key.puzzle.poses(sum)) == all.count(puzzle => puzzle.poses(sum))
+  }
+
+  claim every i in 1..result.size { result[i - 1].trial_count <= result[i].trial_count }
+
+  worked = parallel.map(all, puzzle => Key(puzzle))
+  prove worked.map(key => key.puzzle) == all
   worked.sorted_by(key => key.trial_count)
 }
 
@@ -78,6 +93,7 @@ fn puzzles_for(all: [Pick], list: [Word], used: UsedSums) -> List<Puzzle> {
 fn without_repeats(all: [Pick], good: [Puzzle]) -> List<Puzzle> {
   proved require are_posed_by(all, good)
   claim (result.size > 0) == (all.size > 0)
+  claim every puzzle in result { good.has(puzzle) }
   claim every sum: WordSum {
     result.count(puzzle => puzzle.poses(sum)) == Int(all.any(pick => asks_for(pick, sum)))
   }
@@ -88,6 +104,7 @@ fn without_repeats(all: [Pick], good: [Puzzle]) -> List<Puzzle> {
       kept.count(puzzle => puzzle.poses(sum)) == Int(all[..at].any(each => asks_for(each, sum)))
     }
 
+    invariant every puzzle in kept { good.has(puzzle) }
     invariant every fixed: WordSum {
       seen.has(fixed) == (is_in_order(fixed) and all[..at].any(each => asks_for(each, fixed)))
     }

@@ -34,10 +34,10 @@ pub type Selection {
     copies_in(@unused, sum) == if @used.lists(sum) { 0 } else { copies_in(@found, sum) }
   }
 
+  claim @used_count() == @found.count(each => @used.has_line_for(each.puzzle))
+
   // No sum in that file is on the page.
-  claim every key in @keys {
-    every line in @used.lines { not (line.sum is some(typed) and key.puzzle.poses(typed)) }
-  }
+  claim every key in @keys { not @used.has_line_for(key.puzzle) }
 
   // It has as many as were asked for, or else all that are unused, and shows no other grade.
   claim match @request.grade {

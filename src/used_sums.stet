@@ -15,6 +15,10 @@ pub data NotSums { line_numbers: List<Int> }
 // Some line of the file is this sum, in any order of its addends.
 pub spec fn UsedSums.lists(self, sum: WordSum) -> Bool { @lines.any(line => asks_for(line, sum)) }
 
+pub spec fn UsedSums.has_line_for(self, puzzle: Puzzle) -> Bool {
+  any line in @lines { line.sum is some(typed) and puzzle.poses(typed) }
+}
+
 pub fn UsedSums.empty() -> UsedSums {
   claim result.lines == []
 
@@ -35,7 +39,12 @@ pub fn UsedSums.of(lines: [Pick]) -> UsedSums {
   if not line_numbers.is_empty() { fail NotSums { line_numbers } }
 
   var fixed_sums = Set<WordSum>()
-  for line in lines {
+  for at, line in lines {
+    invariant every fixed: WordSum {
+      fixed_sums.has(fixed)
+        == (is_in_order(fixed) and lines[..at].any(each => asks_for(each, fixed)))
+    }
+
     fixed_sums.add(in_fixed_order(line.sum else panic("every line is a sum")))
   }
 
@@ -43,6 +52,7 @@ pub fn UsedSums.of(lines: [Pick]) -> UsedSums {
 }
 
 pub fn UsedSums.has(self, puzzle: Puzzle) -> Bool {
+  claim result == @has_line_for(puzzle)
   claim every sum: WordSum {
     if puzzle.poses(sum) { result == @lists(sum) }
   }
