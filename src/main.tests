@@ -590,3 +590,87 @@ test "the file of used sums is checked and kept when sums are picked, too" with 
     expect result.stderr.contains("line 1 isn't a sum")
   })
 }
+
+const march = "--format text --part answers --title March"
+const two_months = "words.txt --used january.txt --used february.txt {march}"
+
+// January's file ends in a comment with no line end, and both have THAW + HAT = NORTH.
+fn with_two_months(scene: fn()) {
+  with_used("", () => {
+    write_file("january.txt", "hat + thaw = north\ncoat + boots = toast\n# January")
+    write_file(
+      "february.txt",
+      "1. ICE + SKI = SKIS  (easy, no trials)\n2. THAW + HAT = NORTH  (easy, no trials)\n",
+    )
+
+    scene()
+  })
+}
+
+test "every file of used sums counts, and a sum that's in two counts once" with scenarios {
+  with_two_months(() => {
+    expect run_command(two_months) == CommandResult {
+      stdout: "March\n\nAnswers\n\n1. SKIS + SKI = TOAST is 9629 + 962 = 10591\n",
+      stderr: "{found_four}, 3 already used\n",
+    }
+  })
+}
+
+test "with several files of used sums, each bad line's report names its file" with scenarios {
+  with_two_months(() => {
+    write_file("january.txt", "hat + thaw = north\ncoat + boots\n")
+    expect run_command(two_months) == CommandResult {
+      exit_code: 2,
+      stderr: """
+        wordsums: january.txt: line 2 isn't a sum
+        wordsums: no page was made, as the files of used sums have 1 bad line
+
+        """,
+    }
+
+    write_file("february.txt", "February\n\nice + ski\n")
+    expect run_command(two_months) == CommandResult {
+      exit_code: 2,
+      stderr: """
+        wordsums: january.txt: line 2 isn't a sum
+        wordsums: february.txt: line 1 isn't a sum
+        wordsums: february.txt: line 3 isn't a sum
+        wordsums: no page was made, as the files of used sums have 3 bad lines
+
+        """,
+    }
+  })
+}
+
+test "any file of used sums that would be overwritten or can't be read is named" with scenarios {
+  with_two_months(() => {
+    name = each("january.txt", "february.txt")
+    before = read_file(name)
+    expect run_command("{two_months} --out {name}")
+      == refused("the page would overwrite the file of used sums \"{name}\"")
+    expect read_file(name) == before
+    write_file(name, [u8(0xe9)])
+    expect run_command(two_months) == refused("the file of used sums \"{name}\" isn't UTF-8 text")
+  })
+}
+
+test "a second --sums is refused, however it's written" with scenarios {
+  with_two_months(() => {
+    first = each("--sums january.txt", "--sums=january.txt", "--sums february.txt")
+    second = each("--sums february.txt", "--sums=february.txt")
+    expect run_command("words.txt {first} {march} {second} {each("", "-o page")}")
+      == refused("--sums can be given only once")
+    expect read_file("page") is none
+  })
+}
+
+test "any other option that's repeated has its last value" with scenarios {
+  with_picks("thaw + hat = north\n", () => {
+    write_file("--sums", some_words)
+    once = run_command("words.txt --sums picks.txt {march}")
+    expect once.exit_code == 0
+    expect run_command("words.txt --sums picks.txt -f svg --part key --title=--sums {march}")
+      == once
+    expect run_command("--sums picks.txt {march} -- --sums") == once
+  })
+}
