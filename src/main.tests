@@ -674,3 +674,41 @@ test "any other option that's repeated has its last value" with scenarios {
     expect run_command("--sums picks.txt {march} -- --sums") == once
   })
 }
+
+// The four sums of with_used's list.
+table Found | line: Str              | shown: Str {
+  ice       | "ski + ice = skis"     | "ICE + SKI = SKIS"
+  thaw      | "thaw + hat = north"   | "THAW + HAT = NORTH"
+  skis      | "Skis+Ski=Toast"       | "SKIS + SKI = TOAST"
+  boots     | "coat + boots = toast" | "BOOTS + COAT = TOAST"
+}
+
+table Ending | typed: Str {
+  bare       | ""
+  line       | "\n"
+  comment    | "\n# that's all"
+}
+
+type Month = List<Found> where it.size <= 3
+type Months = List<(Month, Ending)> where 1 <= it.size <= 5
+
+test "a sum is passed over just when some file has it, and every file is kept" (months: Months)
+    with scenarios {
+  with_used("", () => {
+    texts = months.map(((sums, end)) => sums.map(sum => sum.line).join("\n") + end.typed)
+    var command = "words.txt {march}"
+    for at, text in texts {
+      write_file("month{at}", text)
+      command.add(" --used month{at}")
+    }
+
+    unused = Found.all.filter(sum => not months.any(((sums, _)) => sums.has(sum)))
+    result = run_command(command)
+    expect Found.all.filter(sum => result.stdout.contains(sum.shown)) == unused
+    expect result.stderr.contains(", {4 - unused.size} already used\n")
+    for at, text in texts {
+      expect run_command("{command} --out month{at}").exit_code == 2
+      expect read_file("month{at}") == text
+    }
+  })
+}
