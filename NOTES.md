@@ -1,8 +1,5 @@
 # Notes
 
-## Open questions
-- Should `--used` apply to picks too? The ticket doesn't mention `--sums`. For now, a pick that's in the file of used sums is a bad line, so there's no page, which keeps both rule 9 and rule 12. To print the answers to sums that are already in that file, leave `--used` off.
-
 ## Rules that must always hold
 1. Every sum on the page has exactly one solution, in which different letters are different digits and no word begins with zero. Different letters look different.
 2. Every word on the page is a word from my list, spelled as I spelled it.
@@ -15,9 +12,9 @@
 9. When I pick, the page has every sum that I picked and no other, or else there's no page and I'm told why.
 10. The same list, picks, used sums and options give the same sums under the same numbers in every part.
 11. The `sums` part gives away no answer, even in the SVG's source.
-12. A sum that's in my file of used sums is never on the page.
-13. A sum that isn't in that file is never passed over as used.
-14. The program never saves over that file or adds to it.
+12. A sum that's in any of my files of used sums is never on the page, even if I pick it.
+13. A sum that's in none of them is never passed over as used.
+14. The program never saves over any of them or adds to one.
 
 ## Other rules
 - Reasoning is working through one column, or two nearby ones in which two letters cancel, with at most three letters still unknown. So is crossing off digits that one or two letters have used up, and placing a digit that only one of ten letters can take. Anything more is a trial. That makes SEND + MORE = MONEY easy.
@@ -45,6 +42,7 @@
 - A picked line may have one remark, whose brackets have to pair up. So two pasted sums on one line aren't a sum.
 - A comment is taken off a picked line before its remark is, so `(see #3)` leaves an open bracket, and the line isn't a sum. A comma just before the # goes with the comment.
 - "Line N" counts blank lines and comments too. A bad sum that's picked twice is reported twice.
-- A line of the file of used sums is a sum just when it would be one as a pick. So a page's title, a line of its answers and a sum of eleven addends aren't sums.
-- The file of used sums is read first. If it's refused, nothing is said of the list or the picks.
+- A line of a file of used sums is a sum just when it would be one as a pick. So a page's title, a line of its answers and a sum of eleven addends aren't sums.
+- The files of used sums are read first, in the order given. If one is refused, nothing is said of the list or the picks. The bad lines of all of them are reported, unless one can't be read or would be overwritten, which ends the run there.
+- Apart from `--used` and `--sums`, an option that's repeated has its last value.
 - With `--sums`, the summary has no count of used sums.

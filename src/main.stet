@@ -11,7 +11,7 @@ import ./ranking { Grade, PuzzleCount }
 import ./selection { Request, Selection }
 import ./svg_page
 import ./text_page
-import ./used_sums { UsedSums }
+import ./used_sums { NotSums, UsedSums }
 import ./words
 import ./keys
 
@@ -26,7 +26,7 @@ data Options {
   part: Part = :all,  // which part of the page to make
   title: Text = "Sums Spelled in Words",  // the page's heading
   sums: cli.File?,  // use the sums in this file, one on each line, and don't search
-  used: cli.File?,  // keep the sums in this file off the page
+  used: List<cli.File>,  // keep the sums in this file off the page
   count: PuzzleCount?,  // put up to N sums on the page, 6 by default
   grade: Grade?,  // use only sums of this grade, and not a mix
   addends: AddendCount?,  // add up to N words in a sum, 2 by default
@@ -82,19 +82,60 @@ fn read_picks(path: Path, options: Options) -> List<Pick> {
   all
 }
 
-fn read_used(options: Options) -> UsedSums {
-  claim if succeeds and options.used is none { result.lines == [] }
-  claim if succeeds and options.used is not none {
-    any picks.parse returned parsed { result.lines == parsed }
+fn read_used_file(file: cli.File, options: Options) -> List<Pick> {
+  claim if succeeds {
+    any picks.parse returned parsed { result == parsed }
   }
 
-  file = options.used else return UsedSums.empty()
-  lines = picks.parse(read_input(file.path(), "the file of used sums", options))
-  UsedSums.of(lines) catch refusal {
-    for number in refusal.line_numbers { tell("line {number} isn't a sum") }
-    count = refusal.line_numbers.size.with_noun("bad line", "bad lines")
-    fail Failure.bad_input("no page was made, as the file of used sums has {count}")
+  which = if options.used.size > 1 { " \"{file.text()}\"" } else { "" }
+  picks.parse(read_input(file.path(), "the file of used sums{which}", options))
+}
+
+spec fn is_included(file: cli.File, used: UsedSums) -> Bool {
+  any read_used_file(named, _) returned lines {
+    identical(named, file) and every line in lines { used.lines.has(line) }
   }
+}
+
+spec fn was_read(line: Pick, options: Options) -> Bool {
+  any read_used_file(named, _) returned lines {
+    lines.has(line) and any file in options.used { identical(named, file) }
+  }
+}
+
+fn read_used(options: Options) -> UsedSums {
+  // It has every line of every file, and no other.
+  claim if succeeds {
+    every file in options.used { is_included(file, result) }
+  }
+
+  claim if succeeds {
+    every line in result.lines { was_read(line, options) }
+  }
+
+  has_several = options.used.size > 1
+  var used = UsedSums.empty(), bad_count = 0
+  for at, file in options.used {
+    invariant if bad_count == 0 {
+      every earlier in options.used[..at] { is_included(earlier, used) }
+    }
+
+    invariant every line in used.lines { was_read(line, options) }
+
+    used.add(read_used_file(file, options)) catch NotSums { line_numbers } {
+      place = if has_several { "{file.text()}: " } else { "" }
+      for number in line_numbers { tell("{place}line {number} isn't a sum") }
+      bad_count += line_numbers.size
+    }
+  }
+
+  if bad_count > 0 {
+    blamed = if has_several { "files of used sums have" } else { "file of used sums has" }
+    count = bad_count.with_noun("bad line", "bad lines")
+    fail Failure.bad_input("no page was made, as the {blamed} {count}")
+  }
+
+  used
 }
 
 fn tally(all: [Grade]) -> Text {
@@ -104,7 +145,7 @@ fn tally(all: [Grade]) -> Text {
 fn summary(word_count: Int, selected: Selection, options: Options) -> Text {
   grades = selected.found.map(each => each.grade())
   tried = "{word_count.with_noun("word", "words")}, {selected.tried.with_noun("sum", "sums")} tried"
-  used = if options.used is none {
+  used = if options.used.is_empty() {
     ""
   } else {
     ", {selected.used_count().with_commas()} already used"
@@ -124,6 +165,14 @@ fn Options.search_options(self) -> List<Text> {
   if @grade is not none { given.push("--grade") }
   if @addends is not none { given.push("--addends") }
   given
+}
+
+// cli keeps only the last of a repeated option, and if this one were a List, --help would say that
+// it can be repeated. A value can't be mistaken for it, as cli makes that be joined to its name.
+fn sums_option_count() -> Int {
+  args = Env.args()
+  options_end = args.find_where(arg => arg == "--") else args.size
+  args[..options_end].count(arg => arg == "--sums" or arg.starts_with("--sums="))
 }
 
 // These are all the keys that were selected for these files and options, and there are some.
@@ -209,6 +258,7 @@ fn picked_keys(path: Path, options: Options) -> List<keys.Key> {
   claim never fails :nothing_found(_)
   claim never fails :all_used(_)
 
+  if sums_option_count() > 1 { fail Failure.bad_input("--sums can be given only once") }
   clashing = options.search_options()
   if not clashing.is_empty() {
     fail Failure.bad_input("--sums can't be used with {notation.listed(clashing, "or")}")
@@ -232,7 +282,7 @@ fn run(options: Options) {
   claim before svg_page.render(_, all, _) { is_wanted(all, options) }
   claim before text_page.render(_, all, _) { is_wanted(all, options) }
 
-  // Whether the sums were searched for or picked, none that's in the file of used sums is drawn.
+  // Whether the sums were searched for or picked, none that's in a file of used sums is drawn.
   claim before svg_page.render(_, all, _) { has_no_used_sum(all) }
   claim before text_page.render(_, all, _) { has_no_used_sum(all) }
 

@@ -1,8 +1,10 @@
 // Sums for the other tests to work on.
 import random
 import ./boards { Unknown }
+import ./picks
 import ./puzzles { Puzzle }
 import ./sums { Digit, Sum }
+import ./used_sums { UsedSums }
 import ./words { Word }
 
 pub fn word(text: Str) -> Word {
@@ -51,6 +53,12 @@ pub fn true_digit(sum: Sum, answer: [Digit], unknown: Unknown) -> Digit {
 
 pub fn puzzle_of(text: Str) -> Puzzle {
   Puzzle.of(sum_of(text)) else panic("a sample has one solution")
+}
+
+pub fn used(text: Str) -> UsedSums {
+  var all = UsedSums.empty()
+  all.add(picks.parse(text))
+  all
 }
 
 // Some dozens of puzzles of every grade, with two addends or three.

@@ -1,4 +1,4 @@
-import ./picks
+import ./samples
 
 test "a page shows the counts and grades that were asked for, in order" {
   list = words.parse("snow ice sleet frost storm skates tea toast roast trees star season").words
@@ -9,7 +9,7 @@ test "a page shows the counts and grades that were asked for, in order" {
   expect Set.of(shown.map(key => key.puzzle.sum.in_letters())).size == 3
 }
 
-fn used_in(lines: [Text]) -> UsedSums { UsedSums.of(picks.parse(lines.join("\n"))) }
+fn used_in(lines: [Text]) -> UsedSums { samples.used(lines.join("\n")) }
 fn sums_of(all: [Key]) -> List<Text> { all.map(key => key.puzzle.sum.in_letters()) }
 
 test "a used sum doesn't hold back the next best, though they share words" {

@@ -12,7 +12,7 @@ pub type UsedSums {
 
 pub data NotSums { line_numbers: List<Int> }
 
-// Some line of the file is this sum, in any order of its addends.
+// Some line is this sum, in any order of its addends.
 pub spec fn UsedSums.lists(self, sum: WordSum) -> Bool { @lines.any(line => asks_for(line, sum)) }
 
 pub spec fn UsedSums.has_line_for(self, puzzle: Puzzle) -> Bool {
@@ -25,9 +25,9 @@ pub fn UsedSums.empty() -> UsedSums {
   UsedSums {}
 }
 
-// A line needn't be a puzzle, or be made of the list's words.
-pub fn UsedSums.of(lines: [Pick]) -> UsedSums {
-  claim if succeeds { result.lines == lines }
+// Adds the lines of one file. A line needn't be a puzzle, or be made of the list's words.
+pub fn UsedSums.add(edit self, lines: [Pick]) {
+  claim @lines == if succeeds { old @lines + lines } else { old @lines }
 
   // It fails just when a line isn't a sum, and then it names every such line and no other.
   claim succeeds == every line in lines { line.sum is not none }
@@ -38,17 +38,16 @@ pub fn UsedSums.of(lines: [Pick]) -> UsedSums {
   line_numbers = lines.filter(line => line.sum is none).map(line => line.line_number)
   if not line_numbers.is_empty() { fail NotSums { line_numbers } }
 
-  var fixed_sums = Set<WordSum>()
   for at, line in lines {
     invariant every fixed: WordSum {
-      fixed_sums.has(fixed)
-        == (is_in_order(fixed) and lines[..at].any(each => asks_for(each, fixed)))
+      @fixed_sums.has(fixed)
+        == (is_in_order(fixed) and (old @lines + lines[..at]).any(each => asks_for(each, fixed)))
     }
 
-    fixed_sums.add(in_fixed_order(line.sum else panic("every line is a sum")))
+    @fixed_sums.add(in_fixed_order(line.sum else panic("every line is a sum")))
   }
 
-  UsedSums { lines: proof_only(lines), fixed_sums }
+  @lines = proof_only(@lines + lines)
 }
 
 pub fn UsedSums.has(self, puzzle: Puzzle) -> Bool {

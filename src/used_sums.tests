@@ -1,6 +1,4 @@
-import ./samples { puzzle_of }
-
-fn used(text: Str) -> UsedSums { UsedSums.of(picks.parse(text)) }
+import ./samples { puzzle_of, used }
 
 test "a sum is used in any case and any order of its addends, typed or pasted" {
   line = each(

@@ -1,5 +1,5 @@
 #!/bin/sh
-# Has the built program make one month's page after another, with one file of used sums.
+# Has the built program make one month's page after another, passing over the used sums.
 set -eu
 
 list=$(dirname "$0")/../lists/winter.txt
@@ -21,6 +21,11 @@ unnumbered used | cmp - all
 seq 100000 599999 | tr 0-9 a-j | sed 's/.*/& + snow = frost/' > long
 sed '1d; s/\([A-Z]*\) + \([A-Z]*\)/\2 + \1/' used >> long
 test "$(sums --used long)" = "$(head -n 1 used)"
+grep -q ', 585 already used$' err
+
+# Nor does a file for each sum.
+sed 1d used | split -l 1 -a 3 - sum_
+test "$(sums $(printf -- '--used %s ' sum_*))" = "$(head -n 1 used)"
 grep -q ', 585 already used$' err
 
 # However --out names the file of used sums, it's kept.
