@@ -712,3 +712,26 @@ test "a sum is passed over just when some file has it, and every file is kept" (
     }
   })
 }
+
+// The first word has a comma below its t, and the second has a cedilla.
+test "a sum with both forms of a Romanian letter isn't a puzzle" with scenarios {
+  with_tool(() => {
+    result = run_command(march, input: "ra\u{21b}ă \u{163}ară\n")
+    expect result.exit_code == 1 and result.stdout == "" and result.stderr.contains("yields")
+  })
+}
+
+// The first word begins with a hiragana, and the others with a katakana.
+test "a pick with both of the Japanese letters he is a bad line" with scenarios {
+  with_picks("\u{3078}や + \u{30d8}ア + \u{30d8}ア = \u{30d8}アー\n", () => {
+    list = "\u{3078}や \u{30d8}ア \u{30d8}アー\n"
+    expect run_command("--sums picks.txt {march}", input: list) == CommandResult {
+      exit_code: 2,
+      stderr: """
+        wordsums: line 1 has letters that look the same
+        wordsums: no page was made, as the file of picks has 1 bad line
+
+        """,
+    }
+  })
+}
