@@ -1,7 +1,7 @@
 # Notes
 
 ## Rules that must always hold
-1. Every sum on the page has exactly one solution, in which different letters are different digits and no word begins with zero. Different letters look different.
+1. Every sum on the page has exactly one solution, in which different letters are different digits and no word begins with zero. No sum on the page has two letters that look the same. That goes by the table in README.md, and no table can be complete.
 2. Every word on the page is a word from my list, spelled as I spelled it.
 3. A puzzle graded easy needs no trial and error, and one that needs less trial is never put after one that needs more.
 4. Each line of the key follows from the lines before it, and the key ends at the solution.
