@@ -735,3 +735,43 @@ test "a pick with both of the Japanese letters he is a bad line" with scenarios 
     }
   })
 }
+
+// Each has a list, one of its sums as it's retyped, and that sum as a page shows it.
+table Retyped | list: Str               | line: Str                              | shown: Str {
+  dots        | "BERE KIŞ SICAK"        | "bere + kış = sıcak"                   | "BERE + KIŞ = SICAK"
+  commas      | "\u{163}ară fa\u{163}ă" | "\u{21b}ară + \u{21b}ară = fa\u{21b}ă" | "\u{162}ARĂ + \u{162}ARĂ = FA\u{162}Ă"
+  cyrillic    | "send more money"       | "send + m\u{43e}re = money"            | "SEND + MORE = MONEY"
+}
+
+test "a used sum that's retyped in letters that look the same is still used" with scenarios {
+  retyped = each(Retyped.all)
+  with_used(retyped.line, () => {
+    expect run_command(march, input: retyped.list).stdout.contains(retyped.shown)
+    searched = run_command("--used used.txt {march}", input: retyped.list)
+    expect not searched.stdout.contains(retyped.shown)
+    expect searched.stderr.contains(", 1 already used\n")
+
+    write_file("picks.txt", retyped.shown)
+    picked = run_command("--used used.txt --sums picks.txt", input: retyped.list)
+    expect picked.exit_code == 2 and picked.stderr.starts_with("wordsums: line 1 is already used\n")
+  })
+}
+
+test "a pick's words still have to be spelled as in the list" with scenarios {
+  retyped = each(Retyped.all)
+  with_picks(retyped.line, () => {
+    result = run_command("--sums picks.txt", input: retyped.list)
+    expect result.exit_code == 2 and result.stderr.contains(", which isn't in the list\n")
+  })
+}
+
+// The used sums have commas, and the list has cedillas.
+test "the page keeps the list's spelling, whatever the used sums have" with scenarios {
+  with_used("kış + bere = sıcak\n\u{21b}ară + \u{21b}ară = fa\u{21b}ă\n", () => {
+    list = "BERE KIŞ SICAK \u{163}ară fa\u{163}ă\n"
+    result = run_command("--used used.txt {march}", input: list)
+    expect result.exit_code == 0 and result.stderr.ends_with(", 2 already used\n")
+    expect result.stdout
+      == "March\n\nAnswers\n\n1. FA\u{162}Ă + FA\u{162}Ă = \u{162}ARĂ is 3970 + 3970 = 7940\n"
+  })
+}

@@ -4,13 +4,13 @@ test "a sum is used in any case and any order of its addends, typed or pasted" {
   line = each(
     "forty + ten + ten = sixty",
     "Ten+Forty+Ten=Sixty  # the cover",
+    "f\u{43e}rty + ten + ten = sixty",  // with a Cyrillic O
     "2. TEN + TEN + FORTY = SIXTY  (medium, 1 trial)",
   )
 
   expect used("a + b = c\n\n{line}").has(puzzle_of("forty ten ten sixty"))
 }
 
-// The last has a Cyrillic O.
 test "a sum that's only like a used one isn't used" {
   line = each(
     "",
@@ -23,7 +23,6 @@ test "a sum that's only like a used one isn't used" {
     "forty + tenten = sixty",
     "forty + net + net = sixty",
     "forty + tén + tén = sixty",
-    "f\u{43e}rty + ten + ten = sixty",
   )
 
   expect not used(line).has(puzzle_of("forty ten ten sixty"))
