@@ -1,5 +1,6 @@
 import ./picks
 import ./puzzles
+import ./samples { alike }
 import ./used_sums { UsedSums }
 import ./verdicts
 import ./words
@@ -22,49 +23,6 @@ test "the letters of one language all look different" {
 
   expect looks_in(alphabet) == alphabet.char_count()
 }
-
-// The letters that have to look the same, written out again so that a loss is noticed. These are
-// code points because no reader could check the letters themselves.
-const alike: List<Text> = [
-  "A\u{391}\u{410}",
-  "B\u{392}\u{412}",
-  "C\u{421}",
-  "E\u{395}\u{415}",
-  "H\u{397}\u{41d}",
-  "I\u{399}\u{406}\u{4c0}",
-  "J\u{37f}\u{408}",
-  "K\u{39a}\u{41a}",
-  "M\u{39c}\u{41c}",
-  "N\u{39d}",
-  "O\u{39f}\u{41e}",
-  "P\u{3a1}\u{420}",
-  "Q\u{51a}",
-  "S\u{405}",
-  "T\u{3a4}\u{422}",
-  "W\u{51c}",
-  "X\u{3a7}\u{425}",
-  "Y\u{3a5}\u{4ae}",
-  "Z\u{396}",
-  "\u{c6}\u{4d4}",
-  "\u{d0}\u{110}\u{189}",
-  "\u{18f}\u{4d8}",
-  "\u{19f}\u{398}\u{4e8}",
-  "\u{393}\u{413}",
-  "\u{3a0}\u{41f}",
-  "\u{3a6}\u{424}",
-  "\u{218}\u{15e}",
-  "\u{21a}\u{162}",
-  "\u{3078}\u{30d8}\u{ff8d}",
-  "\u{3079}\u{30d9}",
-  "\u{307a}\u{30da}",
-  "\u{529b}\u{30ab}\u{ff76}",
-  "\u{5de5}\u{30a8}",
-  "\u{53e3}\u{30ed}",
-  "\u{4e8c}\u{30cb}",
-  "\u{5915}\u{30bf}",
-  "\u{535c}\u{30c8}",
-  "\u{4e00}\u{30fc}\u{ff70}",
-]
 
 test "two of these letters look the same exactly if they're in one group" {
   letters = (alike + twins).join("").char_list()
