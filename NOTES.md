@@ -13,7 +13,7 @@
 10. The same list, picks, used sums and options give the same sums under the same numbers in every part.
 11. The `sums` part gives away no answer, even in the SVG's source.
 12. A sum that's in any of my files of used sums is never on the page, even if I pick it.
-13. A sum that's in none of them is never passed over as used.
+13. A sum that's in none of them is never passed over as used. In this rule and the last, and only there, letters that look the same count as one, and so do I, i, İ and ı.
 14. The program never saves over any of them or adds to one.
 
 ## Other rules
@@ -42,6 +42,7 @@
 - A picked line may have one remark, whose brackets have to pair up. So two pasted sums on one line aren't a sum.
 - A comment is taken off a picked line before its remark is, so `(see #3)` leaves an open bracket, and the line isn't a sum. A comma just before the # goes with the comment.
 - "Line N" counts blank lines and comments too. A bad sum that's picked twice is reported twice.
+- If my list has two spellings of a word that look the same, one used line passes over the sum in both, and each is counted. Picking both gives two sums.
 - A line of a file of used sums is a sum just when it would be one as a pick. So a page's title, a line of its answers and a sum of eleven addends aren't sums.
 - The files of used sums are read first, in the order given. If one is refused, nothing is said of the list or the picks. The bad lines of all of them are reported, unless one can't be read or would be overwritten, which ends the run there.
 - Apart from `--used` and `--sums`, an option that's repeated has its last value.

@@ -11,15 +11,34 @@ const japanese = "ヘへ カ力 エ工 ロ口 ニ二 タ夕 ト卜 ー一"
 // The letters in each group are drawn alike.
 const twins: List<Text> = "{capitals} {japanese}".words().map(group => "{group}")
 
+const first_twins = Map.of_pairs(twins.flat_map(group => {
+  letters = group.char_list()
+  letters.map(letter => (letter, letters[0]))
+}))
+
 // Romanian's Ș and Ț are written with either.
-const comma_below = "\u{326}"
-const cedilla = "\u{327}"
+const comma_below = '\u{326}'
+const cedilla = '\u{327}'
 
 // Letters look the same if this is the same for both. It sees through wide and styled forms, and
 // keeps accents, so Ё looks like Ë and not like E.
 pub fn look_of(letter: Char) -> Text {
-  parts = unicode.nfkd("{letter}").replace(comma_below, cedilla).char_list().map(part => "{part}")
-  parts.map(part => twins.first_where(group => group.contains(part)) else part).join("")
+  var look = ""
+  for part in unicode.nfkd("{letter}").chars {
+    look.push_char(if part == comma_below { cedilla } else { first_twins.get(part) else part })
+  }
+
+  look
+}
+
+// In a used sum, letters count as one if this is the same for both: if they look the same, or are
+// an I with or without its dot. It's only for comparing, and is never shown.
+pub fn stand_in(letter: Char) -> Char {
+  if letter is 'A'..='Z' { return letter }
+
+  // If Unicode has no one character for the look, no other letter of a word has that look.
+  [joined] = unicode.nfc(look_of(letter)).char_list() else return letter
+  if joined is 'İ' | 'ı' { 'I' } else { joined }
 }
 
 pub fn can_tell_apart(letters: [Char]) -> Bool {

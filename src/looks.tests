@@ -1,6 +1,6 @@
 import ./picks
 import ./puzzles
-import ./samples { alike }
+import ./samples { alike, every_letter }
 import ./used_sums { UsedSums }
 import ./verdicts
 import ./words
@@ -60,6 +60,20 @@ test "a pick is refused for its looks exactly if it has two letters of a group" 
     for b in letters.filter(other => other != a) {
       is_alike = alike.any(group => group.contains("{a}") and group.contains("{b}"))
       expect (verdict_with(a, unicode.lower_char(b)) == :bad(:look_alikes)) == is_alike
+    }
+  }
+}
+
+test "any two letters of words have one stand-in exactly if they look the same, or are both an I" {
+  set_time_limit(120s)
+  dotted_or_not = [look_of('İ'), look_of('ı')]
+  var by_look = Map<Text, Char>(), by_stand_in = Map<Char, Text>()
+  for typed in every_letter() {
+    word = words.word_of("{typed}") catch _ { continue }
+    for letter in word {
+      look = if dotted_or_not.has(look_of(letter)) { look_of('I') } else { look_of(letter) }
+      expect by_look.get_or_insert(look, stand_in(letter)) == stand_in(letter)
+      expect by_stand_in.get_or_insert(stand_in(letter), look) == look
     }
   }
 }

@@ -41,7 +41,10 @@ pub fn keys_for(all: [Pick], list: [Word], used: UsedSums = UsedSums.empty()) ->
   }
 
   good = puzzles_for(all, list, used)
-  prove every puzzle in good { not used.has_line_for(puzzle) }
+  prove every at, puzzle in good { not used.has_line_for(puzzle) } by {
+    if all[at].sum is some(typed) { used_sums.order_is_ignored(used, puzzle, typed) }
+  }
+
   keys_in_order(without_repeats(all, good))
 }
 

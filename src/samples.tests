@@ -1,5 +1,6 @@
 // Sums for the other tests to work on.
 import random
+import unicode
 import ./boards { Unknown }
 import ./picks
 import ./puzzles { Puzzle }
@@ -141,3 +142,10 @@ pub const alike: List<Text> = [
   "\u{535c}\u{30c8}",
   "\u{4e00}\u{30fc}\u{ff70}",
 ]
+
+pub fn every_letter() -> List<Char> {
+  List
+    .filled_by(0x110000, code => Char.of(u32(code)))
+    .filter_map(c => c)
+    .filter(c => unicode.is_letter(c))
+}

@@ -1,22 +1,48 @@
 // The sums that the editor has already printed.
-import ./picks { Pick, asks_for, in_fixed_order, is_in_order }
+import ./looks { stand_in }
+import ./picks { Pick, in_fixed_order, is_in_order }
 import ./puzzles { Puzzle, WordSum }
+import ./words { Word }
 
 pub type UsedSums {
   pub readonly lines: ProofOnly<List<Pick>> = proof_only([]),
-  fixed_sums: Set<WordSum> = Set(),
+  fixed_sums: Set<WordSum> = Set(),  // in stand-ins
 }
   claim every fixed: WordSum {
-    @fixed_sums.has(fixed) == (is_in_order(fixed) and @lists(fixed))
+    @fixed_sums.has(fixed)
+      == (is_in_order(fixed) and @lines.any(line => reads_as(line, fixed.addends, fixed.total)))
   }
 
 pub data NotSums { line_numbers: List<Int> }
 
-// Some line is this sum, in any order of its addends.
-pub spec fn UsedSums.lists(self, sum: WordSum) -> Bool { @lines.any(line => asks_for(line, sum)) }
+spec fn as_compared(word: Word) -> Word { word.map(letter => stand_in(letter)) }
+spec fn all_as_compared(all: [Word]) -> [Word] { all.map(word => as_compared(word)) }
+
+// Once each of its letters is replaced by its stand-in, the line has these words, with its addends
+// in any order.
+spec fn reads_as(line: Pick, addends: [Word], total: Word) -> Bool {
+  line.sum is some(typed)
+    and as_compared(typed.total) == total
+    and is_permutation(all_as_compared(typed.addends), addends)
+}
+
+// Some line is this sum, but for the order of its addends and for letters that count as one.
+pub spec fn UsedSums.lists(self, sum: WordSum) -> Bool {
+  @lines.any(line => reads_as(line, all_as_compared(sum.addends), as_compared(sum.total)))
+}
 
 pub spec fn UsedSums.has_line_for(self, puzzle: Puzzle) -> Bool {
-  any line in @lines { line.sum is some(typed) and puzzle.poses(typed) }
+  addends = all_as_compared(puzzle.sum.addend_words())
+  @lines.any(line => reads_as(line, addends, as_compared(puzzle.sum.total_word())))
+}
+
+fn in_stand_ins(sum: WordSum) -> WordSum {
+  claim result.addends == all_as_compared(sum.addends) and result.total == as_compared(sum.total)
+
+  WordSum {
+    addends: sum.addends.map(word => word.map(letter => stand_in(letter))),
+    total: sum.total.map(letter => stand_in(letter)),
+  }
 }
 
 pub fn UsedSums.empty() -> UsedSums {
@@ -41,10 +67,17 @@ pub fn UsedSums.add(edit self, lines: [Pick]) {
   for at, line in lines {
     invariant every fixed: WordSum {
       @fixed_sums.has(fixed)
-        == (is_in_order(fixed) and (old @lines + lines[..at]).any(each => asks_for(each, fixed)))
+        == (is_in_order(fixed)
+          and (old @lines + lines[..at]).any(each => reads_as(each, fixed.addends, fixed.total)))
     }
 
-    @fixed_sums.add(in_fixed_order(line.sum else panic("every line is a sum")))
+    fixed_sum = in_fixed_order(in_stand_ins(line.sum else panic("every line is a sum")))
+    prove every fixed: WordSum {
+      (fixed == fixed_sum) == (is_in_order(fixed) and reads_as(line, fixed.addends, fixed.total))
+    }
+
+    prove old @lines + lines[..at + 1] == (old @lines + lines[..at]) + [line]
+    @fixed_sums.add(fixed_sum)
   }
 
   @lines = proof_only(@lines + lines)
@@ -56,5 +89,22 @@ pub fn UsedSums.has(self, puzzle: Puzzle) -> Bool {
     if puzzle.poses(sum) { result == @lists(sum) }
   }
 
-  @fixed_sums.has(in_fixed_order(puzzle.word_sum()))
+  // Whichever letters count as one, a sum that was copied letter for letter is never missed.
+  claim every line in @lines {
+    if line.sum is some(typed) and puzzle.poses(typed) { result }
+  }
+
+  prove every sum: WordSum {
+    if puzzle.poses(sum) { @has_line_for(puzzle) == @lists(sum) }
+  } by {
+    order_is_ignored(self, puzzle, sum)
+  }
+
+  @fixed_sums.has(in_fixed_order(in_stand_ins(puzzle.word_sum())))
+}
+
+pub proof fn order_is_ignored(used: UsedSums, puzzle: Puzzle, sum: WordSum) {
+  claim if puzzle.poses(sum) { used.has_line_for(puzzle) == used.lists(sum) }
+
+  permutation_map(puzzle.sum.addend_words(), sum.addends, word => as_compared(word))
 }

@@ -1,4 +1,5 @@
 import unicode/saslprep
+import ./samples { every_letter }
 
 fn words_in(text: Str) -> List<Text> { parse(text).words.map(word => text_of(word)) }
 
@@ -115,13 +116,6 @@ test "two lists can be joined, though each begins with a byte-order mark" {
 }
 
 expect words_in("straße STRAẞE") == ["STRAßE"]
-
-fn every_letter() -> List<Char> {
-  List
-    .filled_by(0x110000, code => Char.of(u32(code)))
-    .filter_map(c => c)
-    .filter(c => unicode.is_letter(c))
-}
 
 test "every letter is read the same in each of its cases" {
   set_time_limit(120s)
