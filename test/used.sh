@@ -39,3 +39,10 @@ for out in used hard soft "$PWD/used"; do
   grep -q 'would overwrite' err
   cmp original "$out"
 done
+
+# Nor is the page added to it.
+code=0
+"$PROGRAM" "$list" --used used --format text >> used 2> err || code=$?
+cmp original used
+test "$code" = 2
+grep -q 'would overwrite the file of used sums' err
