@@ -1,5 +1,8 @@
 # Notes
 
+## Open questions
+- What should happen if standard error goes into a file that the run reads, as with `>> used.txt 2>&1` or `2>> used.txt`? The ticket asks for a message, but that would change the file. For now rule 14 wins: the program exits with 2, makes no page and says nothing.
+
 ## Rules that must always hold
 1. Every sum on the page has exactly one solution, in which different letters are different digits and no word begins with zero. No sum on the page has two letters that look the same. That goes by the table in README.md, and no table can be complete.
 2. Every word on the page is a word from my list, spelled as I spelled it.
@@ -14,7 +17,7 @@
 11. The `sums` part gives away no answer, even in the SVG's source.
 12. A sum that's in any of my files of used sums is never on the page, even if I pick it.
 13. A sum that's in none of them is never passed over as used. In this rule and the last, and only there, letters that look the same count as one, and so do I, i, İ and ı.
-14. The program never saves over any of them or adds to one.
+14. The program never changes a file that it reads directly: my list, my picks or a file of used sums. It can't know which file a pipe came from, so that one isn't protected.
 
 ## Other rules
 - Reasoning is working through one column, or two nearby ones in which two letters cancel, with at most three letters still unknown. So is crossing off digits that one or two letters have used up, and placing a digit that only one of ten letters can take. Anything more is a trial. That makes SEND + MORE = MONEY easy.
@@ -36,7 +39,6 @@
 - The page is as wide as A4, and each part is as long as it needs. A long title stays on one line, and is made smaller to fit.
 - A long answer goes on to further rows, and is made smaller only if one of its words nearly fills a row.
 - A count of the sums tried and found, or of the different sums picked, goes to standard error.
-- The page is never saved over the word list, whether that's named or redirected with `<`. The program can't tell which file a pipe's words came from, and doesn't check where `>` or `>>` sends a printed page.
 - A list or a file of picks that isn't UTF-8 is refused whole, even if its only such character is in a comment.
 - A picked line with an entry that isn't all letters, such as `mon-ey` or `1085`, "isn't a sum". A word that's left out of the list for another reason "isn't in the list". Of several missing words, the first one typed is named.
 - A picked line may have one remark, whose brackets have to pair up. So two pasted sums on one line aren't a sum.

@@ -48,15 +48,41 @@ Options is cli.Cli {
 type Failure = nothing_found(Text) | all_used(Text) | bad_input(Text) | write_failed(Text)
 
 // The input's file may be named, or else standard input may be redirected from it.
-fn would_overwrite(input: Path?, options: Options) -> Bool {
-  out = options.out else return false
-  existing = io.stat(out.path()) catch e { fail Failure.write_failed("{e}") }
-  target = existing else return false
+fn is_read_from(input: Path?, target: io.Stat) -> Bool {
   if input is some(path) {
     io.stat(path) is some(source) and source.is_same_file(target)
   } else {
     Stdin.stat_file() is :ok(source) and source.is_same_file(target)
   }
+}
+
+fn written_file(path: Path) -> io.Stat? {
+  io.stat(path) catch e { fail Failure.write_failed("{e}") }
+}
+
+// Returns none for a terminal or a pipe, which can't be spoiled.
+fn file_behind(stream: Path) -> io.Stat? {
+  found = try written_file(stream)
+  if found.kind is :file { found } else { none }
+}
+
+fn would_overwrite(input: Path?, options: Options) -> Bool {
+  target = if options.out is some(out) {
+    written_file(out.path())
+  } else {
+    file_behind("/dev/stdout")
+  }
+
+  target is some(file) and is_read_from(input, file)
+}
+
+fn would_tell_into_input(options: Options) -> Bool {
+  target = file_behind("/dev/stderr") else return false
+  var inputs = [options.list?.path()] + options.used.map(file => some(file.path()))
+  if options.sums is some(file) { inputs.push(file.path()) }
+
+  // An input that can't be looked at is reported when it's read.
+  inputs.any(input => is_read_from(input, target) catch _ { false })
 }
 
 fn read_input(input: Path?, name: Str, options: Options) -> Text {
@@ -317,7 +343,11 @@ fn tell(message: Str) { Log.line("wordsums: {system.unquoted_line(message)}") }
 
 fn main() -> u8 {
   options = cli.read<Options>("wordsums") catch e { return cli.report(e) }
-  run(options) catch failure {
+  {
+    // Even saying why would change that file.
+    if would_tell_into_input(options) { return 2 }
+    run(options)
+  } catch failure {
     (exit_code, message) = match failure {
       :nothing_found(why) | :all_used(why) => (u8(1), why)
       :bad_input(why) => (u8(2), why)

@@ -775,3 +775,10 @@ test "the page keeps the list's spelling, whatever the used sums have" with scen
       == "March\n\nAnswers\n\n1. FA\u{162}Ă + FA\u{162}Ă = \u{162}ARĂ is 3970 + 3970 = 7940\n"
   })
 }
+
+test "a list that's typed at a terminal has its page printed there" with scenarios {
+  with_tool(() => {
+    result = run_command(march, input: "send more money\n", has_terminal: true)
+    expect result.exit_code == 0 and result.stdout.contains("1. SEND + MORE = MONEY is ")
+  })
+}
