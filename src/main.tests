@@ -782,3 +782,48 @@ test "a list that's typed at a terminal has its page printed there" with scenari
     expect result.exit_code == 0 and result.stdout.contains("1. SEND + MORE = MONEY is ")
   })
 }
+
+const same_looks = "wordsums: these letters look the same, so they can't share a sum:"
+
+// The second word has a Cyrillic O.
+test "a stray letter is pointed out when it loses a puzzle" with scenarios {
+  with_tool(() => {
+    expect run_command("", input: "send m\u{43e}re money") == CommandResult {
+      exit_code: 1,
+      stderr: """
+        {same_looks} \u{41e} (U+041E) in M\u{41e}RE and O (U+004F) in MONEY
+        wordsums: 3 words, 5 sums tried, 0 with exactly one solution (0 easy, 0 medium, 0 hard)
+        wordsums: this list yields no puzzle. {advice}
+
+        """,
+    }
+
+    expect run_command("", input: "ra\u{21b}ă \u{163}ară").stderr.starts_with(
+      "{same_looks} \u{21a} (U+021A) in RA\u{21a}Ă and \u{162} (U+0162) in \u{162}ARĂ\n"
+    )
+  })
+}
+
+test "a stray letter changes no page, and isn't pointed out when sums are picked" with scenarios {
+  with_picks("thaw + hat = north\n", () => {
+    list = "thaw hat north m\u{43e}on\n"
+    page = "March\n\nAnswers\n\n1. THAW + HAT = NORTH is 9647 + 649 = 10296\n"
+    result = run_command(march, input: list)
+    expect result.exit_code == 0 and result.stdout == page
+    expect result.stderr.starts_with(
+      "{same_looks} O (U+004F) in NORTH and \u{41e} (U+041E) in M\u{41e}ON\nwordsums: 4 words, "
+    )
+
+    expect run_command("--sums picks.txt {march}", input: list) == CommandResult {
+      stdout: page,
+      stderr: "wordsums: 4 words, 1 sum picked (1 easy, 0 medium, 0 hard)\n",
+    }
+  })
+}
+
+test "a letter in a comment, or in an entry that's left out, isn't pointed out" with scenarios {
+  with_tool(() => {
+    result = run_command("", input: "send more money m\u{43e}on's # m\u{43e}on")
+    expect result.exit_code == 0 and not result.stderr.contains("look the same")
+  })
+}
