@@ -827,3 +827,53 @@ test "a letter in a comment, or in an entry that's left out, isn't pointed out" 
     expect result.exit_code == 0 and not result.stderr.contains("look the same")
   })
 }
+
+// Letters with one `look` look the same. A dot or an accent makes another look.
+table Drawn   | typed: Str  | shown: Str  | code: Str | look: Int {
+  small_o     | "o"         | "O"         | "004F"    | 1
+  capital_o   | "O"         | "O"         | "004F"    | 1
+  greek_o     | "\u{3bf}"   | "\u{39f}"   | "039F"    | 1
+  cyrillic_o  | "\u{43e}"   | "\u{41e}"   | "041E"    | 1
+  styled_o    | "\u{1d40e}" | "\u{1d40e}" | "1D40E"   | 1
+  comma_s     | "s\u{326}"  | "\u{218}"   | "0218"    | 2
+  cedilla_s   | "\u{15f}"   | "\u{15e}"   | "015E"    | 2
+  hiragana_be | "\u{3079}"  | "\u{3079}"  | "3079"    | 3
+  katakana_be | "\u{30d9}"  | "\u{30d9}"  | "30D9"    | 3
+  katakana_he | "\u{30d8}"  | "\u{30d8}"  | "30D8"    | 4
+  plain_i     | "i"         | "I"         | "0049"    | 5
+  dotted_i    | "İ"         | "İ"         | "0130"    | 6
+  dotless_i   | "ı"         | "ı"         | "0131"    | 7
+  accented_o  | "ó"         | "Ó"         | "00D3"    | 8
+}
+
+type DrawnWord = List<Drawn> where 1 <= it.size <= 4
+type DrawnList = List<DrawnWord> where it.size <= 6
+
+fn expected_warnings(list: DrawnList) -> List<Text> {
+  var named = Map<Int, List<Text>>()
+  for letter in list.flat_map(word => word) {
+    first = list.first_where(word => word.any(other => other.shown == letter.shown))
+    in_capitals = (first else panic("it's from the list")).map(other => other.shown).join("")
+    named.get_or_insert(letter.look, [])
+      .push_unique("{letter.shown} (U+{letter.code}) in {in_capitals}")
+  }
+
+  named.values()
+    .filter(group => group.size > 1)
+    .map(group => "{same_looks} {notation.listed(group, "and")}")
+}
+
+test "each group of look-alikes in any list gets one line, and nothing else changes" (
+  list: DrawnList,
+) with scenarios {
+  typed = list.map(word => word.map(letter => letter.typed).join("")).join(" ")
+  all = Selection(words.parse(typed).words, Request { most_addends: 2, grade: none, count: 6 }).keys
+  with_tool(() => {
+    result = run_command(march, input: typed)
+    warnings = result.stderr.lines().filter(line => line.contains("look"))
+    expect warnings.join("\n") == expected_warnings(list).join("\n")
+    expect result.exit_code == Int(all.is_empty())
+    expect result.stdout
+      == if all.is_empty() { "" } else { text_page.render("March", all, :answers) }
+  })
+}
