@@ -27,7 +27,8 @@
 - Capitals follow no language, so the Turkish "ilkbahar" is shown as ILKBAHAR, and "kış" as KıŞ. A list that's typed in capitals keeps its İ and I.
 - Words are shown in capitals, and entries that differ only in case are one word. É and E are different letters. A letter with no usual capital of its own, such as ß or ı, is shown small.
 - A word with an accent or a mark that Unicode can't join to its letter is left out.
-- The search drops a sum with two letters that look the same, such as a Latin and a Cyrillic C, without a message, and doesn't count it as found. Its words can still be in other sums.
+- The search drops a sum with two letters that look the same, such as a Latin and a Cyrillic C, and doesn't count it as found. Its words can still be in other sums.
+- Letters that look the same are pointed out before the search, in the list's order, even if no sum is lost by them. Comments and entries that are left out don't count.
 - A phrase such as "new year" is two words.
 - Longer addends go on top, and another order of the same addends isn't another sum.
 - Every wrong case counts as a trial, even inside another trial, but the last case left doesn't. The solver looks one guess ahead to keep the count low, so it isn't always the least possible.

@@ -1,5 +1,6 @@
 // Which different letters a reader couldn't tell apart.
 import unicode
+import ./words { Word }
 
 // Most groups are Latin, then Greek, then Cyrillic.
 const capitals =
@@ -55,4 +56,26 @@ pub fn can_tell_apart(letters: [Char]) -> Bool {
   }
 
   true
+}
+
+// A letter, and the first word that has it.
+pub data Sighting { letter: Char, word: [Char] }
+
+// Each group has two or more different letters of the list that look the same, in the list's order.
+pub fn look_alikes_in(list: [Word]) -> List<List<Sighting>> {
+  var seen = Set<Char>(), groups = Map<Text, List<Sighting>>()
+  for word in list {
+    for letter in word {
+      if seen.add(letter) {
+        groups.get_or_insert(look_of(letter), []).push(Sighting { letter, word })
+      }
+    }
+  }
+
+  groups.values().filter(group => group.size > 1)
+}
+
+// The code is given because the letter itself shows nothing.
+pub fn Sighting.description(self) -> Text {
+  "{@letter} (U+{Int(@letter).hex(4).upper_ascii()}) in {words.text_of(@word)}"
 }

@@ -2,6 +2,7 @@
 import cli
 import io
 import system
+import ./looks
 import ./notation
 import ./parts { Part }
 import ./picking
@@ -100,6 +101,13 @@ fn read_list(options: Options) -> words.WordList {
   list = words.parse(read_input(options.list?.path(), "the word list", options))
   for entry, flaw in list.left_out { tell("left out \"{entry}\", which {flaw.description}") }
   list
+}
+
+fn tell_look_alikes(list: [words.Word]) {
+  for group in looks.look_alikes_in(list) {
+    letters = notation.listed(group.map(sighting => sighting.description()), "and")
+    tell("these letters look the same, so they can't share a sum: {letters}")
+  }
 }
 
 fn read_picks(path: Path, options: Options) -> List<Pick> {
@@ -263,6 +271,7 @@ fn searched_keys(options: Options) -> List<keys.Key> {
 
   used = read_used(options)
   list = read_list(options)
+  tell_look_alikes(list.words)
   request = options.request()
   selected = Selection(list.words, request, used)
   tell(summary(list.words.size, selected, options))

@@ -39,6 +39,14 @@ printf '%sb %sc d send more money' "$run" "$run" > long
 expect_exit 0 "$PROGRAM" long --format text
 expect_text out 'SEND + MORE = MONEY'
 
+# One entry of 20,480 different kanji, of which seven look like a letter of the other.
+LC_ALL=C awk 'BEGIN {
+  for (c = 19968; c < 40448; c++) printf "%c%c%c", 224 + int(c / 4096), 128 + int(c / 64) % 64, 128 + c % 64
+}' > kanji
+echo ' カエロニタトー send more money' >> kanji
+expect_exit 0 "$PROGRAM" kanji --format text
+test "$(grep -c 'look the same.* in カエロニタトー$' err)" = 7
+
 expect_exit 2 "$PROGRAM" missing
 expect_text err 'no such file or folder'
 
