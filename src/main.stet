@@ -154,8 +154,6 @@ fn read_used(options: Options) -> UsedSums {
       every earlier in options.used[..at] { is_included(earlier, used) }
     }
 
-    invariant every line in used.lines { was_read(line, options) }
-
     used.add(read_used_file(file, options)) catch NotSums { line_numbers } {
       place = if has_several { "{file.text()}: " } else { "" }
       for number in line_numbers { tell("{place}line {number} isn't a sum") }

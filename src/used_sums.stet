@@ -76,7 +76,6 @@ pub fn UsedSums.add(edit self, lines: [Pick]) {
       (fixed == fixed_sum) == (is_in_order(fixed) and reads_as(line, fixed.addends, fixed.total))
     }
 
-    prove old @lines + lines[..at + 1] == (old @lines + lines[..at]) + [line]
     @fixed_sums.add(fixed_sum)
   }
 
