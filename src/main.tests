@@ -1,6 +1,7 @@
 // These tests run the real main on a simulated machine.
 import server/scenarios { CommandResult, read_file, run_command, write_file }
 import ./measures
+import ./samples
 
 fn with_tool(scene: fn()) {
   scenarios.run(main, autostart: false, files: [("list", "send\nmore\nmoney\n")], scene)
@@ -22,7 +23,7 @@ test "the list comes from a file or from standard input" with scenarios {
 }
 
 test "the options reach a page of several sums, in either format" with scenarios {
-  list = "snow ice sleet frost storm tea toast roast trees star"
+  list = samples.ten_winter_words
   request = Request { most_addends: 3, grade: :medium, count: 4 }
   all = Selection(words.parse(list).words, request).keys
   expect all.size == 4

@@ -1,4 +1,5 @@
 import random
+import ./samples { ten_winter_words }
 import ./selection { Request, Selection }
 import ./text_page
 
@@ -49,7 +50,7 @@ test "every bad line is refused, in order, even if it's been seen before" {
 
 test "sums that are pasted from a page, in any order, get the keys that they had there" {
   set_time_limit(120s)
-  winter = words.parse("snow ice sleet frost storm tea toast roast trees star").words
+  winter = words.parse(ten_winter_words).words
   found = Selection(winter, Request { most_addends: 3, grade: none, count: 12 }).keys
   var pasted = picks.parse(text_page.render("", found, :sums)).filter(pick => pick.sum is not none)
   expect found.size == 12 and keys_for(pasted, winter) == found

@@ -62,10 +62,14 @@ pub fn used(text: Str) -> UsedSums {
   all
 }
 
+pub const ten_winter_words = "snow ice sleet frost storm tea toast roast trees star"
+
+pub const twelve_winter_words =
+  "snow ice sleet frost storm skates tea toast roast trees star season"
+
 // Some dozens of puzzles of every grade, with two addends or three.
 pub fn winter_puzzles() -> List<Puzzle> {
-  list = words.parse("snow ice sleet frost storm skates tea toast roast trees star season")
-  puzzles.search(list.words, 3).puzzles
+  puzzles.search(words.parse(twelve_winter_words).words, 3).puzzles
 }
 
 pub type Width = Int where 1 <= it <= 16

@@ -1,7 +1,7 @@
-import ./samples
+import ./samples { ten_winter_words, twelve_winter_words }
 
 test "a page shows the counts and grades that were asked for, in order" {
-  list = words.parse("snow ice sleet frost storm skates tea toast roast trees star season").words
+  list = words.parse(twelve_winter_words).words
   grade = each(none, some(Grade.easy), some(Grade.medium), some(Grade.hard))
   shown = Selection(list, Request { most_addends: 3, grade, count: 3 }).keys
   expect shown.map(key => key.grade) == Grade.all.map(other => grade else other)
@@ -23,7 +23,7 @@ test "a used sum doesn't hold back the next best, though they share words" {
 
 test "page after page shows every sum once, with the key that it always had" {
   set_time_limit(120s)
-  list = words.parse("snow ice sleet frost storm tea toast roast trees star").words
+  list = words.parse(ten_winter_words).words
   request = Request { most_addends: 2, grade: each(none, some(Grade.medium)), count: 3 }
   whole = Selection(list, Request { ..request, count: 1000 })
   expect whole.keys.size > request.count
