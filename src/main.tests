@@ -3,17 +3,59 @@ import server/scenarios { CommandResult, read_file, run_command, write_file }
 import ./measures
 import ./samples
 
-fn with_tool(scene: fn()) {
-  scenarios.run(main, autostart: false, files: [("list", "send\nmore\nmoney\n")], scene)
+// The machine starts with these files, and they have to be the same at the end.
+fn with_files(files: [(Str, Str)], scene: fn()) {
+  scenarios.run(main, autostart: false, () => {
+    for (name, text) in files { write_file(name, text) }
+    scene()
+    for (name, text) in files { expect read_file(name) == text }
+  })
 }
+
+const one_sum_list = "send\nmore\nmoney\n"
 
 const found_one =
   "wordsums: 3 words, 5 sums tried, 1 with exactly one solution (1 easy, 0 medium, 0 hard)\n"
 
+const four_sum_list = "thaw hat north ice ski skis boots coat toast\n"
+
+const found_four =
+  "wordsums: 9 words, 144 sums tried, 4 with exactly one solution (3 easy, 1 medium, 0 hard)"
+
+const list_to_pick_from =
+  "boots coat forty frost hat ice money more north send sixty ski skis snow ten thaw toast\n"
+
 const advice = "More words or a larger --addends may help"
 
+const february_command = "words.txt --used used.txt --format text --title February"
+const march_options = "--format text --part answers --title March"
+const march_command = "words.txt --used january.txt --used february.txt {march_options}"
+
+fn refused(message: Str) -> CommandResult {
+  CommandResult { exit_code: 2, stderr: "wordsums: {message}\n" }
+}
+
+fn sums_page(title: Str, lines: [Text]) -> Text {
+  """
+    {title}
+
+    Each letter stands for a digit. Within a sum, different letters are different digits, and no word begins with zero. Every sum has exactly one solution.
+
+    {lines.join("\n")}
+
+    """
+}
+
+fn answers_page(title: Str, lines: [Text]) -> Text { "{title}\n\nAnswers\n\n{lines.join("\n")}\n" }
+
+// January's file ends in a comment with no line end, and both have THAW + HAT = NORTH.
+const january_used = "hat + thaw = north\ncoat + boots = toast\n# January"
+
+const february_used =
+  "1. ICE + SKI = SKIS  (easy, no trials)\n2. THAW + HAT = NORTH  (easy, no trials)\n"
+
 test "the list comes from a file or from standard input" with scenarios {
-  with_tool(() => {
+  with_files([("list", one_sum_list)], () => {
     result = run_command("list")
     expect result.exit_code == 0 and result.stderr == found_one
     expect result.stdout.starts_with("<svg ")
@@ -27,7 +69,7 @@ test "the options reach a page of several sums, in either format" with scenarios
   request = Request { most_addends: 3, grade: :medium, count: 4 }
   all = Selection(words.parse(list).words, request).keys
   expect all.size == 4
-  with_tool(() => {
+  with_files([], () => {
     options = "-a 3 -g medium -n 4 -t Winter"
     expect run_command(options, input: list).stdout == svg_page.render("Winter", all)
     expect run_command("{options} -f text", input: list).stdout == text_page.render("Winter", all)
@@ -35,7 +77,7 @@ test "the options reach a page of several sums, in either format" with scenarios
 }
 
 test "the page can be saved, but not over the list" with scenarios {
-  with_tool(() => {
+  with_files([("list", one_sum_list)], () => {
     expect run_command("list -o page") == CommandResult { stderr: found_one }
     expect read_file("page") == run_command("list").stdout
     expect run_command("list -o list") == CommandResult {
@@ -49,7 +91,7 @@ test "the page can be saved, but not over the list" with scenarios {
 }
 
 test "a page that can't be written isn't blamed on the list" with scenarios {
-  with_tool(() => {
+  with_files([("list", one_sum_list)], () => {
     write_file("locked/page", "")
     scenarios.main_host().edit_disk(disk => disk.denied.push("locked/page"))
     list = each("list", "")
@@ -60,7 +102,7 @@ test "a page that can't be written isn't blamed on the list" with scenarios {
 }
 
 test "a list that yields nothing makes no page, and no spelling is bent to help it" with scenarios {
-  with_tool(() => {
+  with_files([], () => {
     expect run_command("-o page", input: "send more mon-ey") == CommandResult {
       exit_code: 1,
       stderr: """
@@ -77,7 +119,7 @@ test "a list that yields nothing makes no page, and no spelling is bent to help 
 }
 
 test "a word that can't be drawn as it's spelled is reported, and makes no sum" with scenarios {
-  with_tool(() => {
+  with_files([], () => {
     list = each("אבגד הוזב הוגבח", "\u{fb01}re tree", "sen\u{3164} more money")
     result = run_command("", input: list)
     expect result.exit_code == 1 and result.stderr.starts_with("wordsums: left out ")
@@ -85,7 +127,7 @@ test "a word that can't be drawn as it's spelled is reported, and makes no sum" 
 }
 
 test "no other grade stands in for the one that was asked for" with scenarios {
-  with_tool(() => {
+  with_files([("list", one_sum_list)], () => {
     expect run_command("list --grade easy") == run_command("list")
     expect run_command("list --grade hard") == CommandResult {
       exit_code: 1,
@@ -95,13 +137,13 @@ test "no other grade stands in for the one that was asked for" with scenarios {
 }
 
 test "a number out of range is refused" with scenarios {
-  with_tool(() => {
+  with_files([("list", one_sum_list)], () => {
     for option in ["-n 0", "-a 1", "-a 11"] { expect run_command("list {option}").exit_code == 2 }
   })
 }
 
 test "a list that can't be read is refused" with scenarios {
-  with_tool(() => {
+  with_files([], () => {
     expect run_command("x")
       == CommandResult { exit_code: 2, stderr: "wordsums: \"x\": no such file or folder\n" }
     write_file("latin", [u8(0xe9)])
@@ -111,7 +153,7 @@ test "a list that can't be read is refused" with scenarios {
 }
 
 test "a note beside a word makes no sum" with scenarios {
-  with_tool(() => {
+  with_files([], () => {
     result = run_command("--format text", input: "thaw hat  # not north, we had it last year\n")
     expect result == CommandResult {
       exit_code: 1,
@@ -125,7 +167,7 @@ test "a note beside a word makes no sum" with scenarios {
 }
 
 test "the words before a note are used, and so are those on the next line" with scenarios {
-  with_tool(() => {
+  with_files([], () => {
     (noted, bare, sum) = each(
       (
         "# Winter\nthaw hat  # not last, we had it before\nnorth\t#cold\n",
@@ -146,7 +188,7 @@ test "the words before a note are used, and so are those on the next line" with 
 }
 
 test "a # inside an entry or at its end begins no comment" with scenarios {
-  with_tool(() => {
+  with_files([("list", one_sum_list)], () => {
     expect run_command("--format text", input: "send no#1 more C# money\n") == CommandResult {
       stdout: run_command("list --format text").stdout,
       stderr: """
@@ -162,7 +204,7 @@ test "a # inside an entry or at its end begins no comment" with scenarios {
 }
 
 test "every line of a saved page's key ends within the page" with scenarios {
-  with_tool(() => {
+  with_files([], () => {
     result = run_command("--addends 3 --count 1 --out page.svg", input: "forty ten sixty\n")
     expect result.exit_code == 0 and result.stdout == ""
     measures.expect_all_whole(read_file("page.svg") else panic("the page was saved"))
@@ -170,7 +212,7 @@ test "every line of a saved page's key ends within the page" with scenarios {
 }
 
 test "the whole of a long title is within the saved page" with scenarios {
-  with_tool(() => {
+  with_files([], () => {
     title = "The Little Snoring Parish Newsletter: Winter Sums for All the Family"
     result = run_command("--title '{title}' --out page.svg", input: "send more money\n")
     expect result.exit_code == 0 and result.stdout == ""
@@ -181,7 +223,7 @@ test "the whole of a long title is within the saved page" with scenarios {
 }
 
 test "a sum with both a Latin and a Cyrillic O isn't a puzzle" with scenarios {
-  with_tool(() => {
+  with_files([], () => {
     result = run_command("--format text", input: "chill log n\u{43e}rth\n")
     expect result.exit_code == 1 and result.stdout == "" and result.stderr.contains("yields")
   })
@@ -195,7 +237,7 @@ test "--part chooses what's made, in either format, and is the whole page by def
     count: 6,
   }).keys
 
-  with_tool(() => {
+  with_files([("list", one_sum_list)], () => {
     for part in [Part.all, :sums, :key, :answers] {
       options = "list -t Winter --part {part.name}"
       expect run_command(options)
@@ -210,7 +252,7 @@ test "--part chooses what's made, in either format, and is the whole page by def
 }
 
 test "the key can be printed by itself" with scenarios {
-  with_tool(() => {
+  with_files([], () => {
     expect run_command("--part key --format text", input: "send more money\n") == CommandResult {
       stdout: """
         Sums Spelled in Words
@@ -237,10 +279,7 @@ test "the key can be printed by itself" with scenarios {
   })
 }
 
-const some_words =
-  "boots coat forty frost hat ice money more north send sixty ski skis snow ten thaw toast\n"
-
-const january = """
+const january_picks = """
   # January
   3. BOOTS + COAT = TOAST  (medium, 1 trial)
   hat+thaw=north  # from the cover
@@ -251,55 +290,33 @@ const january = """
 
   """
 
-fn with_picks(picked: Str, scene: fn()) {
-  with_tool(() => {
-    write_file("words.txt", some_words)
-    write_file("picks.txt", picked)
-    scene()
-  })
-}
-
-fn refused(message: Str) -> CommandResult {
-  CommandResult { exit_code: 2, stderr: "wordsums: {message}\n" }
-}
-
 test "the picked sums can be printed this month, and their answers the next" with scenarios {
-  with_picks(january, () => {
+  with_files([("words.txt", list_to_pick_from), ("picks.txt", january_picks)], () => {
     options = "words.txt --sums picks.txt --format text --title January"
     counted = "wordsums: 17 words, 3 sums picked (2 easy, 1 medium, 0 hard)\n"
     expect run_command("{options} --part sums") == CommandResult {
-      stdout: """
-        January
-
-        Each letter stands for a digit. Within a sum, different letters are different digits, and no word begins with zero. Every sum has exactly one solution.
-
-        1. THAW + HAT = NORTH  (easy, no trials)
-        2. SKI + ICE = SKIS  (easy, no trials)
-        3. BOOTS + COAT = TOAST  (medium, 1 trial)
-
-        """,
+      stdout: sums_page("January", [
+        "1. THAW + HAT = NORTH  (easy, no trials)",
+        "2. SKI + ICE = SKIS  (easy, no trials)",
+        "3. BOOTS + COAT = TOAST  (medium, 1 trial)",
+      ]),
       stderr: counted,
     }
 
     expect run_command("{options} --part answers") == CommandResult {
-      stdout: """
-        January
-
-        Answers
-
-        1. THAW + HAT = NORTH is 9647 + 649 = 10296
-        2. SKI + ICE = SKIS is 109 + 982 = 1091
-        3. BOOTS + COAT = TOAST is 28830 + 9873 = 38703
-
-        """,
+      stdout: answers_page("January", [
+        "1. THAW + HAT = NORTH is 9647 + 649 = 10296",
+        "2. SKI + ICE = SKIS is 109 + 982 = 1091",
+        "3. BOOTS + COAT = TOAST is 28830 + 9873 = 38703",
+      ]),
       stderr: counted,
     }
   })
 }
 
 test "every part of a picked page has the same keys, in either format" with scenarios {
-  all = picking.keys_for(picks.parse(january), words.parse(some_words).words)
-  with_picks(january, () => {
+  all = picking.keys_for(picks.parse(january_picks), words.parse(list_to_pick_from).words)
+  with_files([("words.txt", list_to_pick_from), ("picks.txt", january_picks)], () => {
     part = each(Part.all, :sums, :key, :answers)
     options = "words.txt --sums picks.txt -t January --part {part.name}"
     expect run_command("{options} -f text").stdout == text_page.render("January", all, part)
@@ -309,18 +326,14 @@ test "every part of a picked page has the same keys, in either format" with scen
 }
 
 test "a pick may add more than two words, and its list may be standard input" with scenarios {
-  with_picks("ten + forty + ten = sixty\nsend + more = money\n", () => {
+  picked = "ten + forty + ten = sixty\nsend + more = money\n"
+  with_files([("picks.txt", picked)], () => {
     options = "--sums picks.txt --part answers --format text"
-    expect run_command(options, input: "{some_words}4th") == CommandResult {
-      stdout: """
-        Sums Spelled in Words
-
-        Answers
-
-        1. SEND + MORE = MONEY is 9567 + 1085 = 10652
-        2. FORTY + TEN + TEN = SIXTY is 29786 + 850 + 850 = 31486
-
-        """,
+    expect run_command(options, input: "{list_to_pick_from}4th") == CommandResult {
+      stdout: answers_page("Sums Spelled in Words", [
+        "1. SEND + MORE = MONEY is 9567 + 1085 = 10652",
+        "2. FORTY + TEN + TEN = SIXTY is 29786 + 850 + 850 = 31486",
+      ]),
       stderr: """
         wordsums: left out "4th", which isn't all letters
         wordsums: 17 words, 2 sums picked (1 easy, 1 medium, 0 hard)
@@ -331,7 +344,8 @@ test "a pick may add more than two words, and its list may be standard input" wi
 }
 
 test "one bad line stops the page, and an earlier page is kept" with scenarios {
-  with_picks("thaw + hat = north\nsnow + ice = frost\n", () => {
+  picked = "thaw + hat = north\nsnow + ice = frost\n"
+  with_files([("words.txt", list_to_pick_from), ("picks.txt", picked)], () => {
     write_file("page", "December")
     out = each("", "-o page")
     expect run_command("words.txt --sums picks.txt --format text {out}") == CommandResult {
@@ -348,7 +362,8 @@ test "one bad line stops the page, and an earlier page is kept" with scenarios {
 }
 
 test "every bad line is reported by its number" with scenarios {
-  with_picks("coat + hat = boots\r\nthaw + hat = norht\r\n\r\nice + ski = skis\r\nsnow\r\n", () => {
+  picked = "coat + hat = boots\r\nthaw + hat = norht\r\n\r\nice + ski = skis\r\nsnow\r\n"
+  with_files([("words.txt", list_to_pick_from), ("picks.txt", picked)], () => {
     expect run_command("words.txt --sums picks.txt --format text") == CommandResult {
       exit_code: 2,
       stderr: """
@@ -363,7 +378,8 @@ test "every bad line is reported by its number" with scenarios {
 }
 
 test "an option of the search is refused with picks, even at its default" with scenarios {
-  with_picks("thaw + hat = north\n", () => {
+  picked = "thaw + hat = north\n"
+  with_files([("words.txt", list_to_pick_from), ("picks.txt", picked)], () => {
     (options, named) = each(
       ("--count 6", "--count"),
       ("-g easy", "--grade"),
@@ -377,17 +393,20 @@ test "an option of the search is refused with picks, even at its default" with s
 }
 
 test "a picked page isn't saved over the picks or the list" with scenarios {
-  with_picks("thaw + hat = north\n", () => {
+  picked = "thaw + hat = north\n"
+  with_files([("words.txt", list_to_pick_from), ("picks.txt", picked)], () => {
     expect run_command("words.txt --sums picks.txt --out picks.txt")
       == refused("the page would overwrite the file of picks")
     expect run_command("words.txt --sums picks.txt --out words.txt")
       == refused("the page would overwrite the word list")
-    expect read_file("picks.txt") == "thaw + hat = north\n" and read_file("words.txt") == some_words
+    expect read_file("picks.txt") == "thaw + hat = north\n"
+      and read_file("words.txt") == list_to_pick_from
   })
 }
 
 test "a file of picks that can't be read, or has no sum, is refused" with scenarios {
-  with_picks(each("", "\n  # thaw + hat = north\n"), () => {
+  picked = each("", "\n  # thaw + hat = north\n")
+  with_files([("words.txt", list_to_pick_from), ("picks.txt", picked)], () => {
     expect run_command("words.txt --sums picks.txt") == refused("the file of picks has no sum")
     expect run_command("words.txt --sums x") == refused("\"x\": no such file or folder")
     write_file("latin", concat(["thaw + hat = north # ", [u8(0xe9)]]))
@@ -395,37 +414,11 @@ test "a file of picks that can't be read, or has no sum, is refused" with scenar
   })
 }
 
-const february = "words.txt --used used.txt --format text --title February"
-
-const found_four =
-  "wordsums: 9 words, 144 sums tried, 4 with exactly one solution (3 easy, 1 medium, 0 hard)"
-
-fn with_used(used: Str, scene: fn()) {
-  with_tool(() => {
-    write_file("words.txt", "thaw hat north ice ski skis boots coat toast\n")
-    write_file("used.txt", used)
-    scene()
-    expect read_file("used.txt") == used
-  })
-}
-
-fn sums_page(lines: [Text]) -> Text {
-  """
-    February
-
-    Each letter stands for a digit. Within a sum, different letters are different digits, and no word begins with zero. Every sum has exactly one solution.
-
-    {lines.join("\n")}
-
-    """
-}
-
-fn answers_page(lines: [Text]) -> Text { "February\n\nAnswers\n\n{lines.join("\n")}\n" }
-
 test "a used sum is passed over, and its words can be in other sums" with scenarios {
-  with_used("1. ICE + SKI = SKIS  (easy, no trials)\n", () => {
-    expect run_command("{february} --part sums") == CommandResult {
-      stdout: sums_page([
+  used = "1. ICE + SKI = SKIS  (easy, no trials)\n"
+  with_files([("words.txt", four_sum_list), ("used.txt", used)], () => {
+    expect run_command("{february_command} --part sums") == CommandResult {
+      stdout: sums_page("February", [
         "1. THAW + HAT = NORTH  (easy, no trials)",
         "2. SKIS + SKI = TOAST  (easy, no trials)",
         "3. BOOTS + COAT = TOAST  (medium, 1 trial)",
@@ -436,52 +429,51 @@ test "a used sum is passed over, and its words can be in other sums" with scenar
 }
 
 test "a used sum counts once, however often and in whatever order it's written" with scenarios {
-  with_used(
-    "# January\nhat+thaw=north  # the cover\n\nSki + Ice = Skis\nICE + SKI = SKIS\n",
-    () => {
-      expect run_command("{february} --count 2 --part answers") == CommandResult {
-        stdout: answers_page([
-          "1. SKIS + SKI = TOAST is 9629 + 962 = 10591",
-          "2. BOOTS + COAT = TOAST is 28830 + 9873 = 38703",
-        ]),
-        stderr: "{found_four}, 2 already used\n",
-      }
-    },
-  )
-}
-
-test "a used sum is counted whatever its grade" with scenarios {
-  with_used("ski + ice = skis\ncoat + boots = toast\n", () => {
-    expect run_command("{february} --grade easy --count 1 --part answers") == CommandResult {
-      stdout: answers_page(["1. THAW + HAT = NORTH is 9647 + 649 = 10296"]),
+  used = "# January\nhat+thaw=north  # the cover\n\nSki + Ice = Skis\nICE + SKI = SKIS\n"
+  with_files([("words.txt", four_sum_list), ("used.txt", used)], () => {
+    expect run_command("{february_command} --count 2 --part answers") == CommandResult {
+      stdout: answers_page("February", [
+        "1. SKIS + SKI = TOAST is 9629 + 962 = 10591",
+        "2. BOOTS + COAT = TOAST is 28830 + 9873 = 38703",
+      ]),
       stderr: "{found_four}, 2 already used\n",
     }
   })
 }
 
-test "a used sum that wasn't found is neither reported nor counted" with scenarios {
-  with_used(
-    "send + more = money\nsnow + ice = frost\nice + skis = ski\n# thaw + hat = north\n",
-    () => {
-      expect run_command("{february} --part sums") == CommandResult {
-        stdout: sums_page([
-          "1. ICE + SKI = SKIS  (easy, no trials)",
-          "2. THAW + HAT = NORTH  (easy, no trials)",
-          "3. SKIS + SKI = TOAST  (easy, no trials)",
-          "4. BOOTS + COAT = TOAST  (medium, 1 trial)",
-        ]),
-        stderr: "{found_four}, 0 already used\n",
+test "a used sum is counted whatever its grade" with scenarios {
+  used = "ski + ice = skis\ncoat + boots = toast\n"
+  with_files([("words.txt", four_sum_list), ("used.txt", used)], () => {
+    expect run_command("{february_command} --grade easy --count 1 --part answers")
+      == CommandResult {
+        stdout: answers_page("February", ["1. THAW + HAT = NORTH is 9647 + 649 = 10296"]),
+        stderr: "{found_four}, 2 already used\n",
       }
-    },
-  )
+  })
+}
+
+test "a used sum that wasn't found is neither reported nor counted" with scenarios {
+  used = "send + more = money\nsnow + ice = frost\nice + skis = ski\n# thaw + hat = north\n"
+  with_files([("words.txt", four_sum_list), ("used.txt", used)], () => {
+    expect run_command("{february_command} --part sums") == CommandResult {
+      stdout: sums_page("February", [
+        "1. ICE + SKI = SKIS  (easy, no trials)",
+        "2. THAW + HAT = NORTH  (easy, no trials)",
+        "3. SKIS + SKI = TOAST  (easy, no trials)",
+        "4. BOOTS + COAT = TOAST  (medium, 1 trial)",
+      ]),
+      stderr: "{found_four}, 0 already used\n",
+    }
+  })
 }
 
 test "a sum that adds a word more often than a used one is another sum" with scenarios {
-  with_used("ten + forty + ten = sixty\nmore + ten = forty\n", () => {
-    write_file("words.txt", "forty ten sixty send more money\n")
-    result = run_command("{february} --addends 3 --part sums")
+  list = "forty ten sixty send more money\n"
+  used = "ten + forty + ten = sixty\nmore + ten = forty\n"
+  with_files([("words.txt", list), ("used.txt", used)], () => {
+    result = run_command("{february_command} --addends 3 --part sums")
     expect result.exit_code == 0 and result.stderr.ends_with(", 1 already used\n")
-    expect result.stdout == sums_page([
+    expect result.stdout == sums_page("February", [
       "1. SEND + MORE = MONEY  (easy, no trials)",
       "2. SIXTY + TEN + TEN = FORTY  (medium, 1 trial)",
       "3. MORE + TEN + TEN = FORTY  (medium, 3 trials)",
@@ -490,9 +482,10 @@ test "a sum that adds a word more often than a used one is another sum" with sce
 }
 
 test "a file of used sums may have no sum" with scenarios {
-  with_used(each("", "\n  # ice + ski = skis\n"), () => {
-    expect run_command("{february} --count 2 --part answers") == CommandResult {
-      stdout: answers_page([
+  used = each("", "\n  # ice + ski = skis\n")
+  with_files([("words.txt", four_sum_list), ("used.txt", used)], () => {
+    expect run_command("{february_command} --count 2 --part answers") == CommandResult {
+      stdout: answers_page("February", [
         "1. ICE + SKI = SKIS is 982 + 109 = 1091",
         "2. BOOTS + COAT = TOAST is 28830 + 9873 = 38703",
       ]),
@@ -502,8 +495,9 @@ test "a file of used sums may have no sum" with scenarios {
 }
 
 test "every part, in either format, is as if the unused sums had been picked" with scenarios {
-  with_used("ski + ice = skis\nski + skis = toast\n", () => {
-    write_file("picks.txt", "thaw + hat = north\nboots + coat = toast\n")
+  used = "ski + ice = skis\nski + skis = toast\n"
+  picked = "thaw + hat = north\nboots + coat = toast\n"
+  with_files([("words.txt", four_sum_list), ("used.txt", used), ("picks.txt", picked)], () => {
     options =
       "words.txt --part {each(Part.all, :sums, :key, :answers).name} -f {each("svg", "text")}"
     expect run_command("{options} --used used.txt -o page").exit_code == 0
@@ -513,14 +507,14 @@ test "every part, in either format, is as if the unused sums had been picked" wi
 
 test "if every sum is used there's no page, and the list isn't said to yield none" with scenarios {
   all = "ice + ski = skis\nthaw + hat = north\nskis + ski = toast\nboots + coat = toast\n"
-  with_used(all, () => {
+  with_files([("words.txt", four_sum_list), ("used.txt", all)], () => {
     (option, message) = each(
       ("", "every puzzle that this list yields is already used"),
       ("-g medium", "every medium puzzle that this list yields is already used"),
       ("-g hard", "this list yields no hard puzzle"),
     )
 
-    expect run_command("{february} {option} -o page") == CommandResult {
+    expect run_command("{february_command} {option} -o page") == CommandResult {
       exit_code: 1,
       stderr: "{found_four}, 4 already used\nwordsums: {message}. {advice}\n",
     }
@@ -530,9 +524,10 @@ test "if every sum is used there's no page, and the list isn't said to yield non
 }
 
 test "each used line that isn't a sum is reported, and an earlier page is kept" with scenarios {
-  with_used("# January\nice + ski = skis\nthaw + hat north\n\nFebruary\n", () => {
+  used = "# January\nice + ski = skis\nthaw + hat north\n\nFebruary\n"
+  with_files([("words.txt", four_sum_list), ("used.txt", used)], () => {
     write_file("page", "January")
-    expect run_command("{february} {each("", "-o page")}") == CommandResult {
+    expect run_command("{february_command} {each("", "-o page")}") == CommandResult {
       exit_code: 2,
       stderr: """
         wordsums: line 3 isn't a sum
@@ -547,8 +542,9 @@ test "each used line that isn't a sum is reported, and an earlier page is kept" 
 }
 
 test "a file of used sums that can't be read, or would be overwritten, is refused" with scenarios {
-  with_used("ice + ski = skis\n", () => {
-    expect run_command("{february} --out used.txt")
+  used = "ice + ski = skis\n"
+  with_files([("words.txt", four_sum_list), ("used.txt", used)], () => {
+    expect run_command("{february_command} --out used.txt")
       == refused("the page would overwrite the file of used sums")
     expect run_command("words.txt --used x --out x") == refused("\"x\": no such file or folder")
     expect read_file("x") is none
@@ -559,9 +555,10 @@ test "a file of used sums that can't be read, or would be overwritten, is refuse
 }
 
 test "a pick that's already used is a bad line, unless it has another fault" with scenarios {
-  with_used("ice + ski = skis\ncoat + hat = boots\n", () => {
-    write_file("picks.txt", "thaw + hat = north\nSki + Ice = Skis\ncoat + hat = boots\n")
-    expect run_command("{february} --sums picks.txt") == CommandResult {
+  used = "ice + ski = skis\ncoat + hat = boots\n"
+  picked = "thaw + hat = north\nSki + Ice = Skis\ncoat + hat = boots\n"
+  with_files([("words.txt", four_sum_list), ("used.txt", used), ("picks.txt", picked)], () => {
+    expect run_command("{february_command} --sums picks.txt") == CommandResult {
       exit_code: 2,
       stderr: """
         wordsums: line 2 is already used
@@ -574,53 +571,45 @@ test "a pick that's already used is a bad line, unless it has another fault" wit
 }
 
 test "picks that aren't used make the page that they always did" with scenarios {
-  with_used("ice + ski = skis\n", () => {
-    write_file("picks.txt", "thaw + hat = north\nskis + ski = toast\n")
+  used = "ice + ski = skis\n"
+  picked = "thaw + hat = north\nskis + ski = toast\n"
+  with_files([("words.txt", four_sum_list), ("used.txt", used), ("picks.txt", picked)], () => {
     result = run_command("words.txt --sums picks.txt --used used.txt")
     expect result.exit_code == 0 and result == run_command("words.txt --sums picks.txt")
   })
 }
 
 test "the file of used sums is checked and kept when sums are picked, too" with scenarios {
-  with_used("oops\n", () => {
-    write_file("picks.txt", "thaw + hat = north\n")
-    expect run_command("{february} --sums picks.txt --out used.txt")
+  used = "oops\n"
+  picked = "thaw + hat = north\n"
+  with_files([("words.txt", four_sum_list), ("used.txt", used), ("picks.txt", picked)], () => {
+    expect run_command("{february_command} --sums picks.txt --out used.txt")
       == refused("the page would overwrite the file of used sums")
-    result = run_command("{february} --sums picks.txt")
+    result = run_command("{february_command} --sums picks.txt")
     expect result.exit_code == 2 and result.stdout == ""
     expect result.stderr.contains("line 1 isn't a sum")
   })
 }
 
-const march = "--format text --part answers --title March"
-const two_months = "words.txt --used january.txt --used february.txt {march}"
-
-// January's file ends in a comment with no line end, and both have THAW + HAT = NORTH.
-fn with_two_months(scene: fn()) {
-  with_used("", () => {
-    write_file("january.txt", "hat + thaw = north\ncoat + boots = toast\n# January")
-    write_file(
-      "february.txt",
-      "1. ICE + SKI = SKIS  (easy, no trials)\n2. THAW + HAT = NORTH  (easy, no trials)\n",
-    )
-
-    scene()
-  })
-}
-
 test "every file of used sums counts, and a sum that's in two counts once" with scenarios {
-  with_two_months(() => {
-    expect run_command(two_months) == CommandResult {
-      stdout: "March\n\nAnswers\n\n1. SKIS + SKI = TOAST is 9629 + 962 = 10591\n",
+  files = [
+    ("words.txt", four_sum_list),
+    ("january.txt", january_used),
+    ("february.txt", february_used),
+  ]
+  with_files(files, () => {
+    expect run_command(march_command) == CommandResult {
+      stdout: answers_page("March", ["1. SKIS + SKI = TOAST is 9629 + 962 = 10591"]),
       stderr: "{found_four}, 3 already used\n",
     }
   })
 }
 
 test "with several files of used sums, each bad line's report names its file" with scenarios {
-  with_two_months(() => {
+  with_files([("words.txt", four_sum_list)], () => {
+    write_file("february.txt", february_used)
     write_file("january.txt", "hat + thaw = north\ncoat + boots\n")
-    expect run_command(two_months) == CommandResult {
+    expect run_command(march_command) == CommandResult {
       exit_code: 2,
       stderr: """
         wordsums: january.txt: line 2 isn't a sum
@@ -630,7 +619,7 @@ test "with several files of used sums, each bad line's report names its file" wi
     }
 
     write_file("february.txt", "February\n\nice + ski\n")
-    expect run_command(two_months) == CommandResult {
+    expect run_command(march_command) == CommandResult {
       exit_code: 2,
       stderr: """
         wordsums: january.txt: line 2 isn't a sum
@@ -644,39 +633,49 @@ test "with several files of used sums, each bad line's report names its file" wi
 }
 
 test "any file of used sums that would be overwritten or can't be read is named" with scenarios {
-  with_two_months(() => {
+  with_files([("words.txt", four_sum_list)], () => {
+    write_file("january.txt", january_used)
+    write_file("february.txt", february_used)
     name = each("january.txt", "february.txt")
     before = read_file(name)
-    expect run_command("{two_months} --out {name}")
+    expect run_command("{march_command} --out {name}")
       == refused("the page would overwrite the file of used sums \"{name}\"")
     expect read_file(name) == before
     write_file(name, [u8(0xe9)])
-    expect run_command(two_months) == refused("the file of used sums \"{name}\" isn't UTF-8 text")
+    expect run_command(march_command)
+      == refused("the file of used sums \"{name}\" isn't UTF-8 text")
   })
 }
 
 test "a second --sums is refused, however it's written" with scenarios {
-  with_two_months(() => {
+  files = [
+    ("words.txt", four_sum_list),
+    ("january.txt", january_used),
+    ("february.txt", february_used),
+  ]
+  with_files(files, () => {
     first = each("--sums january.txt", "--sums=january.txt", "--sums february.txt")
     second = each("--sums february.txt", "--sums=february.txt")
-    expect run_command("words.txt {first} {march} {second} {each("", "-o page")}")
+    expect run_command("words.txt {first} {march_options} {second} {each("", "-o page")}")
       == refused("--sums can be given only once")
     expect read_file("page") is none
   })
 }
 
 test "any other option that's repeated has its last value" with scenarios {
-  with_picks("thaw + hat = north\n", () => {
-    write_file("--sums", some_words)
-    once = run_command("words.txt --sums picks.txt {march}")
+  picked = "thaw + hat = north\n"
+  with_files([("words.txt", list_to_pick_from), ("picks.txt", picked)], () => {
+    write_file("--sums", list_to_pick_from)
+    once = run_command("words.txt --sums picks.txt {march_options}")
     expect once.exit_code == 0
-    expect run_command("words.txt --sums picks.txt -f svg --part key --title=--sums {march}")
-      == once
-    expect run_command("--sums picks.txt {march} -- --sums") == once
+    expect run_command(
+      "words.txt --sums picks.txt -f svg --part key --title=--sums {march_options}"
+    ) == once
+    expect run_command("--sums picks.txt {march_options} -- --sums") == once
   })
 }
 
-// The four sums of with_used's list.
+// The four sums of `four_sum_list`.
 table Found | line: Str              | shown: Str {
   ice       | "ski + ice = skis"     | "ICE + SKI = SKIS"
   thaw      | "thaw + hat = north"   | "THAW + HAT = NORTH"
@@ -695,9 +694,9 @@ type Months = List<(Month, Ending)> where 1 <= it.size <= 5
 
 test "a sum is passed over just when some file has it, and every file is kept" (months: Months)
     with scenarios {
-  with_used("", () => {
+  with_files([("words.txt", four_sum_list)], () => {
     texts = months.map(((sums, end)) => sums.map(sum => sum.line).join("\n") + end.typed)
-    var command = "words.txt {march}"
+    var command = "words.txt {march_options}"
     for at, text in texts {
       write_file("month{at}", text)
       command.add(" --used month{at}")
@@ -716,17 +715,18 @@ test "a sum is passed over just when some file has it, and every file is kept" (
 
 // The first word has a comma below its t, and the second has a cedilla.
 test "a sum with both forms of a Romanian letter isn't a puzzle" with scenarios {
-  with_tool(() => {
-    result = run_command(march, input: "ra\u{21b}ă \u{163}ară\n")
+  with_files([], () => {
+    result = run_command(march_options, input: "ra\u{21b}ă \u{163}ară\n")
     expect result.exit_code == 1 and result.stdout == "" and result.stderr.contains("yields")
   })
 }
 
 // The first word begins with a hiragana, and the others with a katakana.
 test "a pick with both of the Japanese letters he is a bad line" with scenarios {
-  with_picks("\u{3078}や + \u{30d8}ア + \u{30d8}ア = \u{30d8}アー\n", () => {
+  picked = "\u{3078}や + \u{30d8}ア + \u{30d8}ア = \u{30d8}アー\n"
+  with_files([("picks.txt", picked)], () => {
     list = "\u{3078}や \u{30d8}ア \u{30d8}アー\n"
-    expect run_command("--sums picks.txt {march}", input: list) == CommandResult {
+    expect run_command("--sums picks.txt {march_options}", input: list) == CommandResult {
       exit_code: 2,
       stderr: """
         wordsums: line 1 has letters that look the same
@@ -746,9 +746,9 @@ table Retyped | list: Str               | line: Str                             
 
 test "a used sum that's retyped in letters that look the same is still used" with scenarios {
   retyped = each(Retyped.all)
-  with_used(retyped.line, () => {
-    expect run_command(march, input: retyped.list).stdout.contains(retyped.shown)
-    searched = run_command("--used used.txt {march}", input: retyped.list)
+  with_files([("used.txt", retyped.line)], () => {
+    expect run_command(march_options, input: retyped.list).stdout.contains(retyped.shown)
+    searched = run_command("--used used.txt {march_options}", input: retyped.list)
     expect not searched.stdout.contains(retyped.shown)
     expect searched.stderr.contains(", 1 already used\n")
 
@@ -760,7 +760,7 @@ test "a used sum that's retyped in letters that look the same is still used" wit
 
 test "a pick's words still have to be spelled as in the list" with scenarios {
   retyped = each(Retyped.all)
-  with_picks(retyped.line, () => {
+  with_files([("picks.txt", retyped.line)], () => {
     result = run_command("--sums picks.txt", input: retyped.list)
     expect result.exit_code == 2 and result.stderr.contains(", which isn't in the list\n")
   })
@@ -768,18 +768,19 @@ test "a pick's words still have to be spelled as in the list" with scenarios {
 
 // The used sums have commas, and the list has cedillas.
 test "the page keeps the list's spelling, whatever the used sums have" with scenarios {
-  with_used("kış + bere = sıcak\n\u{21b}ară + \u{21b}ară = fa\u{21b}ă\n", () => {
+  used = "kış + bere = sıcak\n\u{21b}ară + \u{21b}ară = fa\u{21b}ă\n"
+  with_files([("used.txt", used)], () => {
     list = "BERE KIŞ SICAK \u{163}ară fa\u{163}ă\n"
-    result = run_command("--used used.txt {march}", input: list)
+    result = run_command("--used used.txt {march_options}", input: list)
     expect result.exit_code == 0 and result.stderr.ends_with(", 2 already used\n")
     expect result.stdout
-      == "March\n\nAnswers\n\n1. FA\u{162}Ă + FA\u{162}Ă = \u{162}ARĂ is 3970 + 3970 = 7940\n"
+      == answers_page("March", ["1. FA\u{162}Ă + FA\u{162}Ă = \u{162}ARĂ is 3970 + 3970 = 7940"])
   })
 }
 
 test "a list that's typed at a terminal has its page printed there" with scenarios {
-  with_tool(() => {
-    result = run_command(march, input: "send more money\n", has_terminal: true)
+  with_files([], () => {
+    result = run_command(march_options, input: "send more money\n", has_terminal: true)
     expect result.exit_code == 0 and result.stdout.contains("1. SEND + MORE = MONEY is ")
   })
 }
@@ -788,7 +789,7 @@ const same_looks = "wordsums: these letters look the same, so they can't share a
 
 // The second word has a Cyrillic O.
 test "a stray letter is pointed out when it loses a puzzle" with scenarios {
-  with_tool(() => {
+  with_files([], () => {
     expect run_command("", input: "send m\u{43e}re money") == CommandResult {
       exit_code: 1,
       stderr: """
@@ -806,16 +807,17 @@ test "a stray letter is pointed out when it loses a puzzle" with scenarios {
 }
 
 test "a stray letter changes no page, and isn't pointed out when sums are picked" with scenarios {
-  with_picks("thaw + hat = north\n", () => {
+  picked = "thaw + hat = north\n"
+  with_files([("picks.txt", picked)], () => {
     list = "thaw hat north m\u{43e}on\n"
-    page = "March\n\nAnswers\n\n1. THAW + HAT = NORTH is 9647 + 649 = 10296\n"
-    result = run_command(march, input: list)
+    page = answers_page("March", ["1. THAW + HAT = NORTH is 9647 + 649 = 10296"])
+    result = run_command(march_options, input: list)
     expect result.exit_code == 0 and result.stdout == page
     expect result.stderr.starts_with(
       "{same_looks} O (U+004F) in NORTH and \u{41e} (U+041E) in M\u{41e}ON\nwordsums: 4 words, "
     )
 
-    expect run_command("--sums picks.txt {march}", input: list) == CommandResult {
+    expect run_command("--sums picks.txt {march_options}", input: list) == CommandResult {
       stdout: page,
       stderr: "wordsums: 4 words, 1 sum picked (1 easy, 0 medium, 0 hard)\n",
     }
@@ -823,7 +825,7 @@ test "a stray letter changes no page, and isn't pointed out when sums are picked
 }
 
 test "a letter in a comment, or in an entry that's left out, isn't pointed out" with scenarios {
-  with_tool(() => {
+  with_files([], () => {
     result = run_command("", input: "send more money m\u{43e}on's # m\u{43e}on")
     expect result.exit_code == 0 and not result.stderr.contains("look the same")
   })
@@ -869,8 +871,8 @@ test "each group of look-alikes in any list gets one line, and nothing else chan
 ) with scenarios {
   typed = list.map(word => word.map(letter => letter.typed).join("")).join(" ")
   all = Selection(words.parse(typed).words, Request { most_addends: 2, grade: none, count: 6 }).keys
-  with_tool(() => {
-    result = run_command(march, input: typed)
+  with_files([], () => {
+    result = run_command(march_options, input: typed)
     warnings = result.stderr.lines().filter(line => line.contains("look"))
     expect warnings.join("\n") == expected_warnings(list).join("\n")
     expect result.exit_code == Int(all.is_empty())
