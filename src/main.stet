@@ -348,7 +348,7 @@ fn run(options: Options) {
 
 fn tell(message: Str) { Log.line("wordsums: {system.unquoted_line(message)}") }
 
-fn main() -> u8 {
+pub fn main() -> u8 {
   options = cli.read<Options>("wordsums") catch e { return cli.report(e) }
   {
     // Even saying why would change that file.

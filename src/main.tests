@@ -1,58 +1,11 @@
 // These tests run the real main on a simulated machine.
 import server/scenarios { CommandResult, read_file, run_command, write_file }
 import ./measures
-import ./samples
-
-// The machine starts with these files, and they have to be the same at the end.
-fn with_files(files: [(Str, Str)], scene: fn()) {
-  scenarios.run(main, autostart: false, () => {
-    for (name, text) in files { write_file(name, text) }
-    scene()
-    for (name, text) in files { expect read_file(name) == text }
-  })
+import ./command/machine {
+  advice, answers_page, february_command, february_used, found_four, found_one, four_sum_list,
+  january_used, list_to_pick_from, march_command, march_options, one_sum_list, refused, sums_page,
+  with_files,
 }
-
-const one_sum_list = "send\nmore\nmoney\n"
-
-const found_one =
-  "wordsums: 3 words, 5 sums tried, 1 with exactly one solution (1 easy, 0 medium, 0 hard)\n"
-
-const four_sum_list = "thaw hat north ice ski skis boots coat toast\n"
-
-const found_four =
-  "wordsums: 9 words, 144 sums tried, 4 with exactly one solution (3 easy, 1 medium, 0 hard)"
-
-const list_to_pick_from =
-  "boots coat forty frost hat ice money more north send sixty ski skis snow ten thaw toast\n"
-
-const advice = "More words or a larger --addends may help"
-
-const february_command = "words.txt --used used.txt --format text --title February"
-const march_options = "--format text --part answers --title March"
-const march_command = "words.txt --used january.txt --used february.txt {march_options}"
-
-fn refused(message: Str) -> CommandResult {
-  CommandResult { exit_code: 2, stderr: "wordsums: {message}\n" }
-}
-
-fn sums_page(title: Str, lines: [Text]) -> Text {
-  """
-    {title}
-
-    Each letter stands for a digit. Within a sum, different letters are different digits, and no word begins with zero. Every sum has exactly one solution.
-
-    {lines.join("\n")}
-
-    """
-}
-
-fn answers_page(title: Str, lines: [Text]) -> Text { "{title}\n\nAnswers\n\n{lines.join("\n")}\n" }
-
-// January's file ends in a comment with no line end, and both have THAW + HAT = NORTH.
-const january_used = "hat + thaw = north\ncoat + boots = toast\n# January"
-
-const february_used =
-  "1. ICE + SKI = SKIS  (easy, no trials)\n2. THAW + HAT = NORTH  (easy, no trials)\n"
 
 test "the list comes from a file or from standard input" with scenarios {
   with_files([("list", one_sum_list)], () => {
@@ -61,18 +14,6 @@ test "the list comes from a file or from standard input" with scenarios {
     expect result.stdout.starts_with("<svg ")
     expect run_command("list -f text").stdout.contains("SEND + MORE = MONEY")
     expect run_command("", input: "Send, more, MONEY") == result
-  })
-}
-
-test "the options reach a page of several sums, in either format" with scenarios {
-  list = samples.ten_winter_words
-  request = Request { most_addends: 3, grade: :medium, count: 4 }
-  all = Selection(words.parse(list).words, request).keys
-  expect all.size == 4
-  with_files([], () => {
-    options = "-a 3 -g medium -n 4 -t Winter"
-    expect run_command(options, input: list).stdout == svg_page.render("Winter", all)
-    expect run_command("{options} -f text", input: list).stdout == text_page.render("Winter", all)
   })
 }
 
@@ -133,12 +74,6 @@ test "no other grade stands in for the one that was asked for" with scenarios {
       exit_code: 1,
       stderr: "{found_one}wordsums: this list yields no hard puzzle. {advice}\n",
     }
-  })
-}
-
-test "a number out of range is refused" with scenarios {
-  with_files([("list", one_sum_list)], () => {
-    for option in ["-n 0", "-a 1", "-a 11"] { expect run_command("list {option}").exit_code == 2 }
   })
 }
 
@@ -226,28 +161,6 @@ test "a sum with both a Latin and a Cyrillic O isn't a puzzle" with scenarios {
   with_files([], () => {
     result = run_command("--format text", input: "chill log n\u{43e}rth\n")
     expect result.exit_code == 1 and result.stdout == "" and result.stderr.contains("yields")
-  })
-}
-
-test "--part chooses what's made, in either format, and is the whole page by default"
-    with scenarios {
-  all = Selection(words.parse("send more money").words, Request {
-    most_addends: 2,
-    grade: none,
-    count: 6,
-  }).keys
-
-  with_files([("list", one_sum_list)], () => {
-    for part in [Part.all, :sums, :key, :answers] {
-      options = "list -t Winter --part {part.name}"
-      expect run_command(options)
-        == CommandResult { stdout: svg_page.render("Winter", all, part), stderr: found_one }
-      expect run_command("{options} -f text").stdout == text_page.render("Winter", all, part)
-    }
-
-    expect run_command("list --part all") == run_command("list")
-    result = run_command("list --part solutions")
-    expect result.exit_code == 2 and result.stdout == "" and result.stderr.contains("--part")
   })
 }
 
@@ -374,21 +287,6 @@ test "every bad line is reported by its number" with scenarios {
 
         """,
     }
-  })
-}
-
-test "an option of the search is refused with picks, even at its default" with scenarios {
-  picked = "thaw + hat = north\n"
-  with_files([("words.txt", list_to_pick_from), ("picks.txt", picked)], () => {
-    (options, named) = each(
-      ("--count 6", "--count"),
-      ("-g easy", "--grade"),
-      ("--addends 2", "--addends"),
-      ("-a 3 -n 1", "--count or --addends"),
-    )
-
-    expect run_command("words.txt --sums picks.txt {options}")
-      == refused("--sums can't be used with {named}")
   })
 }
 
@@ -644,34 +542,6 @@ test "any file of used sums that would be overwritten or can't be read is named"
     write_file(name, [u8(0xe9)])
     expect run_command(march_command)
       == refused("the file of used sums \"{name}\" isn't UTF-8 text")
-  })
-}
-
-test "a second --sums is refused, however it's written" with scenarios {
-  files = [
-    ("words.txt", four_sum_list),
-    ("january.txt", january_used),
-    ("february.txt", february_used),
-  ]
-  with_files(files, () => {
-    first = each("--sums january.txt", "--sums=january.txt", "--sums february.txt")
-    second = each("--sums february.txt", "--sums=february.txt")
-    expect run_command("words.txt {first} {march_options} {second} {each("", "-o page")}")
-      == refused("--sums can be given only once")
-    expect read_file("page") is none
-  })
-}
-
-test "any other option that's repeated has its last value" with scenarios {
-  picked = "thaw + hat = north\n"
-  with_files([("words.txt", list_to_pick_from), ("picks.txt", picked)], () => {
-    write_file("--sums", list_to_pick_from)
-    once = run_command("words.txt --sums picks.txt {march_options}")
-    expect once.exit_code == 0
-    expect run_command(
-      "words.txt --sums picks.txt -f svg --part key --title=--sums {march_options}"
-    ) == once
-    expect run_command("--sums picks.txt {march_options} -- --sums") == once
   })
 }
 
