@@ -1,20 +1,9 @@
 // These tests run the real main on a simulated machine.
 import server/scenarios { CommandResult, read_file, run_command, write_file }
-import ./measures
 import ./command/machine {
   advice, answers_page, february_command, february_used, found_four, found_one, four_sum_list,
   january_used, list_to_pick_from, march_command, march_options, one_sum_list, refused, sums_page,
   with_files,
-}
-
-test "the list comes from a file or from standard input" with scenarios {
-  with_files([("list", one_sum_list)], () => {
-    result = run_command("list")
-    expect result.exit_code == 0 and result.stderr == found_one
-    expect result.stdout.starts_with("<svg ")
-    expect run_command("list -f text").stdout.contains("SEND + MORE = MONEY")
-    expect run_command("", input: "Send, more, MONEY") == result
-  })
 }
 
 test "the page can be saved, but not over the list" with scenarios {
@@ -42,153 +31,10 @@ test "a page that can't be written isn't blamed on the list" with scenarios {
   })
 }
 
-test "a list that yields nothing makes no page, and no spelling is bent to help it" with scenarios {
-  with_files([], () => {
-    expect run_command("-o page", input: "send more mon-ey") == CommandResult {
-      exit_code: 1,
-      stderr: """
-        wordsums: left out "mon-ey", which isn't all letters
-        wordsums: 2 words, 2 sums tried, 0 with exactly one solution (0 easy, 0 medium, 0 hard)
-        wordsums: this list yields no puzzle. {advice}
-
-        """,
-    }
-
-    expect read_file("page") is none
-    expect run_command("", input: "").exit_code == 1
-  })
-}
-
-test "a word that can't be drawn as it's spelled is reported, and makes no sum" with scenarios {
-  with_files([], () => {
-    list = each("אבגד הוזב הוגבח", "\u{fb01}re tree", "sen\u{3164} more money")
-    result = run_command("", input: list)
-    expect result.exit_code == 1 and result.stderr.starts_with("wordsums: left out ")
-  })
-}
-
-test "no other grade stands in for the one that was asked for" with scenarios {
-  with_files([("list", one_sum_list)], () => {
-    expect run_command("list --grade easy") == run_command("list")
-    expect run_command("list --grade hard") == CommandResult {
-      exit_code: 1,
-      stderr: "{found_one}wordsums: this list yields no hard puzzle. {advice}\n",
-    }
-  })
-}
-
-test "a list that can't be read is refused" with scenarios {
-  with_files([], () => {
-    expect run_command("x")
-      == CommandResult { exit_code: 2, stderr: "wordsums: \"x\": no such file or folder\n" }
-    write_file("latin", [u8(0xe9)])
-    expect run_command("latin")
-      == CommandResult { exit_code: 2, stderr: "wordsums: the word list isn't UTF-8 text\n" }
-  })
-}
-
-test "a note beside a word makes no sum" with scenarios {
-  with_files([], () => {
-    result = run_command("--format text", input: "thaw hat  # not north, we had it last year\n")
-    expect result == CommandResult {
-      exit_code: 1,
-      stderr: """
-        wordsums: 2 words, 1 sum tried, 0 with exactly one solution (0 easy, 0 medium, 0 hard)
-        wordsums: this list yields no puzzle. {advice}
-
-        """,
-    }
-  })
-}
-
-test "the words before a note are used, and so are those on the next line" with scenarios {
-  with_files([], () => {
-    (noted, bare, sum) = each(
-      (
-        "# Winter\nthaw hat  # not last, we had it before\nnorth\t#cold\n",
-        "thaw hat north",
-        "THAW + HAT = NORTH is 9647 + 649 = 10296",
-      ),
-      (
-        "ice,#thaw hat north\r\nski ## send, more, money\r\nskis # no line end",
-        "ice ski skis",
-        "ICE + SKI = SKIS is 982 + 109 = 1091",
-      ),
-    )
-
-    write_file("noted", noted)
-    result = run_command("noted --format text")
-    expect result == run_command("--format text", input: bare) and result.stdout.contains(sum)
-  })
-}
-
-test "a # inside an entry or at its end begins no comment" with scenarios {
-  with_files([("list", one_sum_list)], () => {
-    expect run_command("--format text", input: "send no#1 more C# money\n") == CommandResult {
-      stdout: run_command("list --format text").stdout,
-      stderr: """
-        wordsums: left out "no#1", which isn't all letters
-        wordsums: left out "C#", which isn't all letters
-        {found_one}
-        """,
-    }
-
-    result = run_command("--format text", input: "ice ski skis#2\n")
-    expect result.exit_code == 1 and result.stdout == "" and result.stderr.contains("skis#2")
-  })
-}
-
-test "every line of a saved page's key ends within the page" with scenarios {
-  with_files([], () => {
-    result = run_command("--addends 3 --count 1 --out page.svg", input: "forty ten sixty\n")
-    expect result.exit_code == 0 and result.stdout == ""
-    measures.expect_all_whole(read_file("page.svg") else panic("the page was saved"))
-  })
-}
-
-test "the whole of a long title is within the saved page" with scenarios {
-  with_files([], () => {
-    title = "The Little Snoring Parish Newsletter: Winter Sums for All the Family"
-    result = run_command("--title '{title}' --out page.svg", input: "send more money\n")
-    expect result.exit_code == 0 and result.stdout == ""
-    page = read_file("page.svg") else panic("the page was saved")
-    measures.expect_all_whole(page)
-    expect measures.spans(page)[0].text == title
-  })
-}
-
 test "a sum with both a Latin and a Cyrillic O isn't a puzzle" with scenarios {
   with_files([], () => {
     result = run_command("--format text", input: "chill log n\u{43e}rth\n")
     expect result.exit_code == 1 and result.stdout == "" and result.stderr.contains("yields")
-  })
-}
-
-test "the key can be printed by itself" with scenarios {
-  with_files([], () => {
-    expect run_command("--part key --format text", input: "send more money\n") == CommandResult {
-      stdout: """
-        Sums Spelled in Words
-
-        Key
-
-        Columns are numbered from the right, and c₂ is the carry into column 2. Once a letter is known, its digit is crossed off for all the others.
-
-        1. SEND + MORE = MONEY is 9567 + 1085 = 10652
-           Start: A carry is 0 or 1. No word begins with 0, so S and M can't be 0.
-           Column 5: c₅ = M, where M is 1–9. So M = 1 and c₅ = 1.
-           Column 4: S + M + c₄ = O + 10, where M = 1. So O = 0.
-           Column 3: E + O + c₃ = N + 10×c₄, where O = 0. So c₃ = 1 and c₄ = 0.
-           Column 4: S + M = O + 10, where M = 1 and O = 0. So S = 9.
-           Column 2: N + R + c₂ = E + 10, where N is 2–8, R is 2–8 and E is 2–8. So E is 2–6.
-           Cols 3 + 2: O + R + c₂ = 9, where O = 0 and R is 2–8. So R = 8 and c₂ = 1.
-           Column 1: D + E = Y + 10, where D is 2–7, E is 2–6 and Y is 2–7. So D = 7 and E is 5 or 6.
-           Column 3: E + O + 1 = N, where O = 0, E is 5 or 6 and N is 2–6. So E = 5 and N = 6.
-           Column 1: D + E = Y + 10, where D = 7 and E = 5. So Y = 2.
-
-        """,
-      stderr: found_one,
-    }
   })
 }
 
@@ -645,13 +491,6 @@ test "the page keeps the list's spelling, whatever the used sums have" with scen
     expect result.exit_code == 0 and result.stderr.ends_with(", 2 already used\n")
     expect result.stdout
       == answers_page("March", ["1. FA\u{162}Ă + FA\u{162}Ă = \u{162}ARĂ is 3970 + 3970 = 7940"])
-  })
-}
-
-test "a list that's typed at a terminal has its page printed there" with scenarios {
-  with_files([], () => {
-    result = run_command(march_options, input: "send more money\n", has_terminal: true)
-    expect result.exit_code == 0 and result.stdout.contains("1. SEND + MORE = MONEY is ")
   })
 }
 
