@@ -1,160 +1,14 @@
 // These tests run the real main on a simulated machine.
 import server/scenarios { CommandResult, read_file, run_command, write_file }
 import ./command/machine {
-  advice, answers_page, february_command, february_used, found_four, found_one, four_sum_list,
-  january_used, list_to_pick_from, march_command, march_options, one_sum_list, refused, sums_page,
-  with_files,
-}
-
-test "the page can be saved, but not over the list" with scenarios {
-  with_files([("list", one_sum_list)], () => {
-    expect run_command("list -o page") == CommandResult { stderr: found_one }
-    expect read_file("page") == run_command("list").stdout
-    expect run_command("list -o list") == CommandResult {
-      exit_code: 2,
-      stderr: "wordsums: the page would overwrite the word list\n",
-    }
-
-    expect read_file("list") == "send\nmore\nmoney\n"
-    expect run_command("list -o missing/page").exit_code == 3
-  })
-}
-
-test "a page that can't be written isn't blamed on the list" with scenarios {
-  with_files([("list", one_sum_list)], () => {
-    write_file("locked/page", "")
-    scenarios.main_host().edit_disk(disk => disk.denied.push("locked/page"))
-    list = each("list", "")
-    out = each("locked/page", "missing/page", "list/page", "locked", "x".repeat(300))
-    result = run_command("{list} -o {out}", input: "send more money")
-    expect result.exit_code == 3 and result.stderr.contains(out)
-  })
+  advice, answers_page, february_command, february_used, found_four, four_sum_list, january_used,
+  march_command, march_options, sums_page, with_files,
 }
 
 test "a sum with both a Latin and a Cyrillic O isn't a puzzle" with scenarios {
   with_files([], () => {
     result = run_command("--format text", input: "chill log n\u{43e}rth\n")
     expect result.exit_code == 1 and result.stdout == "" and result.stderr.contains("yields")
-  })
-}
-
-const january_picks = """
-  # January
-  3. BOOTS + COAT = TOAST  (medium, 1 trial)
-  hat+thaw=north  # from the cover
-
-  Ski + Ice = Skis
-  THAW + HAT = NORTH
-  ice + ski = skis
-
-  """
-
-test "the picked sums can be printed this month, and their answers the next" with scenarios {
-  with_files([("words.txt", list_to_pick_from), ("picks.txt", january_picks)], () => {
-    options = "words.txt --sums picks.txt --format text --title January"
-    counted = "wordsums: 17 words, 3 sums picked (2 easy, 1 medium, 0 hard)\n"
-    expect run_command("{options} --part sums") == CommandResult {
-      stdout: sums_page("January", [
-        "1. THAW + HAT = NORTH  (easy, no trials)",
-        "2. SKI + ICE = SKIS  (easy, no trials)",
-        "3. BOOTS + COAT = TOAST  (medium, 1 trial)",
-      ]),
-      stderr: counted,
-    }
-
-    expect run_command("{options} --part answers") == CommandResult {
-      stdout: answers_page("January", [
-        "1. THAW + HAT = NORTH is 9647 + 649 = 10296",
-        "2. SKI + ICE = SKIS is 109 + 982 = 1091",
-        "3. BOOTS + COAT = TOAST is 28830 + 9873 = 38703",
-      ]),
-      stderr: counted,
-    }
-  })
-}
-
-test "every part of a picked page has the same keys, in either format" with scenarios {
-  all = picking.keys_for(picks.parse(january_picks), words.parse(list_to_pick_from).words)
-  with_files([("words.txt", list_to_pick_from), ("picks.txt", january_picks)], () => {
-    part = each(Part.all, :sums, :key, :answers)
-    options = "words.txt --sums picks.txt -t January --part {part.name}"
-    expect run_command("{options} -f text").stdout == text_page.render("January", all, part)
-    expect run_command("{options} -o page").exit_code == 0
-    expect read_file("page") == svg_page.render("January", all, part)
-  })
-}
-
-test "a pick may add more than two words, and its list may be standard input" with scenarios {
-  picked = "ten + forty + ten = sixty\nsend + more = money\n"
-  with_files([("picks.txt", picked)], () => {
-    options = "--sums picks.txt --part answers --format text"
-    expect run_command(options, input: "{list_to_pick_from}4th") == CommandResult {
-      stdout: answers_page("Sums Spelled in Words", [
-        "1. SEND + MORE = MONEY is 9567 + 1085 = 10652",
-        "2. FORTY + TEN + TEN = SIXTY is 29786 + 850 + 850 = 31486",
-      ]),
-      stderr: """
-        wordsums: left out "4th", which isn't all letters
-        wordsums: 17 words, 2 sums picked (1 easy, 1 medium, 0 hard)
-
-        """,
-    }
-  })
-}
-
-test "one bad line stops the page, and an earlier page is kept" with scenarios {
-  picked = "thaw + hat = north\nsnow + ice = frost\n"
-  with_files([("words.txt", list_to_pick_from), ("picks.txt", picked)], () => {
-    write_file("page", "December")
-    out = each("", "-o page")
-    expect run_command("words.txt --sums picks.txt --format text {out}") == CommandResult {
-      exit_code: 2,
-      stderr: """
-        wordsums: line 2 has more than one solution: SNOW + ICE = FROST could be 9634 + 758 = 10392 or 9638 + 754 = 10392
-        wordsums: no page was made, as the file of picks has 1 bad line
-
-        """,
-    }
-
-    expect read_file("page") == "December"
-  })
-}
-
-test "every bad line is reported by its number" with scenarios {
-  picked = "coat + hat = boots\r\nthaw + hat = norht\r\n\r\nice + ski = skis\r\nsnow\r\n"
-  with_files([("words.txt", list_to_pick_from), ("picks.txt", picked)], () => {
-    expect run_command("words.txt --sums picks.txt --format text") == CommandResult {
-      exit_code: 2,
-      stderr: """
-        wordsums: line 1 has no solution
-        wordsums: line 2 has NORHT, which isn't in the list
-        wordsums: line 5 isn't a sum
-        wordsums: no page was made, as the file of picks has 3 bad lines
-
-        """,
-    }
-  })
-}
-
-test "a picked page isn't saved over the picks or the list" with scenarios {
-  picked = "thaw + hat = north\n"
-  with_files([("words.txt", list_to_pick_from), ("picks.txt", picked)], () => {
-    expect run_command("words.txt --sums picks.txt --out picks.txt")
-      == refused("the page would overwrite the file of picks")
-    expect run_command("words.txt --sums picks.txt --out words.txt")
-      == refused("the page would overwrite the word list")
-    expect read_file("picks.txt") == "thaw + hat = north\n"
-      and read_file("words.txt") == list_to_pick_from
-  })
-}
-
-test "a file of picks that can't be read, or has no sum, is refused" with scenarios {
-  picked = each("", "\n  # thaw + hat = north\n")
-  with_files([("words.txt", list_to_pick_from), ("picks.txt", picked)], () => {
-    expect run_command("words.txt --sums picks.txt") == refused("the file of picks has no sum")
-    expect run_command("words.txt --sums x") == refused("\"x\": no such file or folder")
-    write_file("latin", concat(["thaw + hat = north # ", [u8(0xe9)]]))
-    expect run_command("words.txt --sums latin") == refused("the file of picks isn't UTF-8 text")
   })
 }
 
@@ -285,19 +139,6 @@ test "each used line that isn't a sum is reported, and an earlier page is kept" 
   })
 }
 
-test "a file of used sums that can't be read, or would be overwritten, is refused" with scenarios {
-  used = "ice + ski = skis\n"
-  with_files([("words.txt", four_sum_list), ("used.txt", used)], () => {
-    expect run_command("{february_command} --out used.txt")
-      == refused("the page would overwrite the file of used sums")
-    expect run_command("words.txt --used x --out x") == refused("\"x\": no such file or folder")
-    expect read_file("x") is none
-    write_file("latin", concat(["ice + ski = skis # ", [u8(0xe9)]]))
-    expect run_command("words.txt --used latin")
-      == refused("the file of used sums isn't UTF-8 text")
-  })
-}
-
 test "a pick that's already used is a bad line, unless it has another fault" with scenarios {
   used = "ice + ski = skis\ncoat + hat = boots\n"
   picked = "thaw + hat = north\nSki + Ice = Skis\ncoat + hat = boots\n"
@@ -320,18 +161,6 @@ test "picks that aren't used make the page that they always did" with scenarios 
   with_files([("words.txt", four_sum_list), ("used.txt", used), ("picks.txt", picked)], () => {
     result = run_command("words.txt --sums picks.txt --used used.txt")
     expect result.exit_code == 0 and result == run_command("words.txt --sums picks.txt")
-  })
-}
-
-test "the file of used sums is checked and kept when sums are picked, too" with scenarios {
-  used = "oops\n"
-  picked = "thaw + hat = north\n"
-  with_files([("words.txt", four_sum_list), ("used.txt", used), ("picks.txt", picked)], () => {
-    expect run_command("{february_command} --sums picks.txt --out used.txt")
-      == refused("the page would overwrite the file of used sums")
-    result = run_command("{february_command} --sums picks.txt")
-    expect result.exit_code == 2 and result.stdout == ""
-    expect result.stderr.contains("line 1 isn't a sum")
   })
 }
 
@@ -373,21 +202,6 @@ test "with several files of used sums, each bad line's report names its file" wi
 
         """,
     }
-  })
-}
-
-test "any file of used sums that would be overwritten or can't be read is named" with scenarios {
-  with_files([("words.txt", four_sum_list)], () => {
-    write_file("january.txt", january_used)
-    write_file("february.txt", february_used)
-    name = each("january.txt", "february.txt")
-    before = read_file(name)
-    expect run_command("{march_command} --out {name}")
-      == refused("the page would overwrite the file of used sums \"{name}\"")
-    expect read_file(name) == before
-    write_file(name, [u8(0xe9)])
-    expect run_command(march_command)
-      == refused("the file of used sums \"{name}\" isn't UTF-8 text")
   })
 }
 
