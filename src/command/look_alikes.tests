@@ -1,6 +1,10 @@
-// These tests run the real main on a simulated machine.
+// Letters that look the same can't share a sum, count as one in a used sum, and are pointed out.
 import server/scenarios { CommandResult, run_command, write_file }
-import ./command/machine { advice, answers_page, march_options, with_files }
+import ../notation
+import ../selection { Request, Selection }
+import ../text_page
+import ../words
+import ./machine { advice, answers_page, march_options, with_files }
 
 test "a sum with both a Latin and a Cyrillic O isn't a puzzle" with scenarios {
   with_files([], () => {
