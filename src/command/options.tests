@@ -7,8 +7,8 @@ import ../svg_page
 import ../text_page
 import ../words
 import ./machine {
-  february_used, found_one, four_sum_list, january_used, list_to_pick_from, march_options,
-  one_sum_list, refused, with_files,
+  answers_page, february_used, found_one, four_sum_list, january_used, list_to_pick_from,
+  march_options, one_sum_list, refused, with_files,
 }
 
 test "the options reach a page of several sums, in either format" with scenarios {
@@ -91,5 +91,15 @@ test "any other option that's repeated has its last value" with scenarios {
       "words.txt --sums picks.txt -f svg --part key --title=--sums {march_options}"
     ) == once
     expect run_command("--sums picks.txt {march_options} -- --sums") == once
+  })
+}
+
+test "so do --format, --part and --title when the list is searched" with scenarios {
+  with_files([], () => {
+    options = "--format svg --part key --title March --format text --part answers --title April"
+    expect run_command(options, input: "send שלג more money\n") == CommandResult {
+      stdout: answers_page("April", ["1. SEND + MORE = MONEY is 9567 + 1085 = 10652"]),
+      stderr: "wordsums: left out \"שלג\", which is written from right to left\n{found_one}",
+    }
   })
 }

@@ -106,7 +106,8 @@ test "if every sum is used there's no page, and the list isn't said to yield non
       ("-g hard", "this list yields no hard puzzle"),
     )
 
-    expect run_command("{february_command} {option} -o page") == CommandResult {
+    command = each("words.txt --used used.txt", "{february_command} -o page")
+    expect run_command("{command} {option}") == CommandResult {
       exit_code: 1,
       stderr: "{found_four}, 4 already used\nwordsums: {message}. {advice}\n",
     }
@@ -143,6 +144,21 @@ test "a pick that's already used is a bad line, unless it has another fault" wit
         wordsums: line 2 is already used
         wordsums: line 3 has no solution
         wordsums: no page was made, as the file of picks has 2 bad lines
+
+        """,
+    }
+  })
+}
+
+test "one used pick is enough to stop the page" with scenarios {
+  used = "ice + ski = skis\n"
+  picked = "thaw + hat = north\nSki + Ice = Skis\n"
+  with_files([("words.txt", four_sum_list), ("used.txt", used), ("picks.txt", picked)], () => {
+    expect run_command("words.txt --sums picks.txt --used used.txt") == CommandResult {
+      exit_code: 2,
+      stderr: """
+        wordsums: line 2 is already used
+        wordsums: no page was made, as the file of picks has 1 bad line
 
         """,
     }
