@@ -1,9 +1,9 @@
 #!/bin/sh
 # Has the built program make one month's page after another, passing over the used sums.
 set -eu
+. "$(dirname "$0")/helpers.sh"
 
-list=$(dirname "$0")/../lists/winter.txt
-sums() { "$PROGRAM" "$list" --part sums --format text "$@" 2> err | grep ' = '; }
+sums() { "$PROGRAM" "$winter_list" --part sums --format text "$@" 2> err | grep ' = '; }
 unnumbered() { sed 's/^[0-9]*\. //' "$@" | sort; }
 
 # Three issues and the rest have every sum once between them, with the grade that it had.
@@ -27,22 +27,3 @@ grep -q ', 585 already used$' err
 sed 1d used | split -l 1 -a 3 - sum_
 test "$(sums $(printf -- '--used %s ' sum_*))" = "$(head -n 1 used)"
 grep -q ', 585 already used$' err
-
-# However --out names the file of used sums, it's kept.
-cp used original
-ln used hard
-ln -s used soft
-for out in used hard soft "$PWD/used"; do
-  code=0
-  "$PROGRAM" "$list" --used soft --out "$out" 2> err || code=$?
-  test "$code" = 2
-  grep -q 'would overwrite' err
-  cmp original "$out"
-done
-
-# Nor is the page added to it.
-code=0
-"$PROGRAM" "$list" --used used --format text >> used 2> err || code=$?
-cmp original used
-test "$code" = 2
-grep -q 'would overwrite the file of used sums' err

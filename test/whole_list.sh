@@ -1,12 +1,12 @@
 #!/bin/sh
 # Has the built program work out the key of every puzzle in a real list, and checks what it prints.
 set -eu
+. "$(dirname "$0")/helpers.sh"
 
-list=$(dirname "$0")/../lists/winter.txt
-"$PROGRAM" "$list" --format text --count 1000 > page
+"$PROGRAM" "$winter_list" --format text --count 1000 > page
 
 # A note beside one of its words changes nothing.
-{ cat "$list"; echo 'sledge # not easter, that is for spring'; } > noted
+{ cat "$winter_list"; echo 'sledge # not easter, that is for spring'; } > noted
 "$PROGRAM" noted --format text --count 1000 | cmp - page
 
 awk '
@@ -37,11 +37,11 @@ awk '
     for (key in unshown) if (unshown[key] != 0) { print "miscounted trials in " key; exit 1 }
     if (keys != 586) { print "expected 586 keys, but got " keys; exit 1 }
   }
-' "$list" page
+' "$winter_list" page
 
 # The SVG has to show the same as that text. Both are reduced to a line for each card and each key,
 # without spaces. The tests in src/svg_page.tests check where things are drawn.
-"$PROGRAM" "$list" --count 1000 --out page.svg
+"$PROGRAM" "$winter_list" --count 1000 --out page.svg
 
 awk '
   # A row is drawn from its units.
