@@ -7,12 +7,13 @@ import ./notation
 import ./parts { Part }
 import ./picking
 import ./picks { Pick }
-import ./puzzles { AddendCount, WordSum }
+import ./puzzles { AddendCount }
 import ./ranking { Grade, PuzzleCount }
 import ./selection { Request, Selection }
 import ./svg_page
 import ./text_page
 import ./used_sums { NotSums, UsedSums }
+import ./word_sums { WordSum }
 import ./words
 import ./keys
 

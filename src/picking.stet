@@ -1,11 +1,12 @@
 // From the editor's picks to the keys that go on the page, and the rules that those have to keep.
 import parallel
 import ./keys { Key }
-import ./picks { Pick, asks_for, in_fixed_order, is_in_order }
-import ./puzzles { Puzzle, WordSum }
+import ./picks { Pick }
+import ./puzzles { Puzzle }
 import ./sums { max_addends }
 import ./used_sums { UsedSums }
 import ./verdicts { Fault }
+import ./word_sums { WordSum, in_fixed_order, is_in_order }
 import ./words { Word }
 
 pub data BadLine { number: Int, fault: Fault }
@@ -13,6 +14,10 @@ pub data Refusal { bad_lines: List<BadLine> }
 
 spec fn is_good(pick: Pick, list: [Word], used: UsedSums) -> Bool {
   pick.sum is some(typed) and typed.is_good_for(list, max_addends) and not used.lists(typed)
+}
+
+spec fn asks_for(pick: Pick, sum: WordSum) -> Bool {
+  pick.sum is some(typed) and sum.is_made_of(typed.addends, typed.total)
 }
 
 // Returns the keys in the page's order.

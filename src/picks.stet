@@ -1,38 +1,13 @@
 // Reads the editor's file of picks, which has a sum on each line.
 import unicode
-import ./puzzles { WordSum }
 import ./sums { max_addends }
+import ./word_sums { WordSum }
 import ./words { Word }
 
 pub type TypedSum = WordSum where 2 <= it.addends.size <= max_addends
 
 // `sum` has its addends as they were typed, and is none if the line isn't a sum.
 pub data Pick { line_number: Int, sum: TypedSum? }
-
-// Whether the line is this sum, in any order of its addends.
-pub spec fn asks_for(pick: Pick, sum: WordSum) -> Bool {
-  pick.sum is some(typed)
-    and typed.total == sum.total
-    and is_permutation(typed.addends, sum.addends)
-}
-
-pub spec fn is_in_order(sum: WordSum) -> Bool { sum.addends.sorted((a, b) => a < b) }
-
-// It's the same for every order of the same addends.
-pub fn in_fixed_order(sum: WordSum) -> WordSum {
-  claim result.total == sum.total
-    and is_permutation(result.addends, sum.addends)
-    and is_in_order(result)
-  claim every other: WordSum {
-    if other.total == sum.total
-        and is_permutation(other.addends, sum.addends)
-        and is_in_order(other) {
-      other == result
-    }
-  }
-
-  WordSum { ..sum, addends: sum.addends.sorted() }
-}
 
 // Every line is a pick, unless it's blank but for a comment.
 pub fn parse(text: Str) -> List<Pick> {

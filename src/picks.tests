@@ -74,9 +74,3 @@ test "whatever is written in a comment changes no pick" (lines: List<(Text, Bool
 test "an accent is joined to its letter, as in the list" {
   expect parse("noe\u{308}l + kış = straße") == [pick(1, "NOËL KıŞ STRAßE")]
 }
-
-test "sums that differ only in how often a word is added, or in their total, are different" {
-  all = parse("a + a + a + b = c\na + a + b + b = c\na + a + a + b = d\nb + a + a + a = c")
-  fixed = all.filter_map(pick => pick.sum).map(sum => in_fixed_order(sum))
-  expect fixed.map(sum => fixed.find(sum)) == [0, 1, 2, 0]
-}

@@ -4,6 +4,7 @@ import ./ciphers { is_puzzle }
 import ./looks { look_of }
 import ./solutions
 import ./sums { Digit, Sum, all_differ, max_addends }
+import ./word_sums { WordSum, is_choice }
 import ./words { Word }
 
 part proofs/puzzles
@@ -52,26 +53,8 @@ pub fn Puzzle.of(sum: Sum) -> Puzzle? {
   }
 }
 
-pub data Harvest {
-  tried: Int = 0,  // sums of suitable lengths and at most ten letters
-  puzzles: List<Puzzle> = [],
-}
-
-// A word may be added more than once, as in FORTY + TEN + TEN.
-pub spec fn is_choice(addends: [Word], list: [Word], most_addends: Int) -> Bool {
-  2 <= addends.size <= most_addends and every word in addends { list.has(word) }
-}
-
-// Any sum of words at all, true or not.
-pub data WordSum { addends: List<Word>, total: Word }
-
-pub spec fn WordSum.is_good_for(self, list: [Word], most_addends: Int) -> Bool {
-  list.has(@total) and is_choice(@addends, list, most_addends) and is_puzzle(@addends, @total)
-}
-
-// Another order of the same addends isn't another sum.
 pub spec fn Puzzle.poses(self, sum: WordSum) -> Bool {
-  @sum.total_word() == sum.total and is_permutation(@sum.addend_words(), sum.addends)
+  sum.is_made_of(@sum.addend_words(), @sum.total_word())
 }
 
 pub fn Puzzle.word_sum(self) -> WordSum {
@@ -81,6 +64,11 @@ pub fn Puzzle.word_sum(self) -> WordSum {
     addends: @sum.addends.map(row => row.map(letter => @sum.letters[letter])),
     total: @sum.total.map(letter => @sum.letters[letter]),
   }
+}
+
+pub data Harvest {
+  tried: Int = 0,  // sums of suitable lengths and at most ten letters
+  puzzles: List<Puzzle> = [],
 }
 
 pub spec fn Harvest.copies_of(self, sum: WordSum) -> Int {

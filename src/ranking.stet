@@ -1,8 +1,9 @@
 // Grades puzzles by how much trial they need, and chooses some for the page.
 import parallel
-import ./puzzles { Puzzle, WordSum }
+import ./puzzles { Puzzle }
 import ./sums { all_differ }
 import ./trials
+import ./word_sums { WordSum }
 
 pub type Grade = easy | medium | hard
 pub type PuzzleCount = Int where it >= 1

@@ -1,9 +1,10 @@
 // From a word list to the keys that go on the page, and the rules that those have to keep.
 import ./keys { Key }
-import ./puzzles { AddendCount, WordSum }
+import ./puzzles { AddendCount }
 import ./ranking { Grade, Graded, PuzzleCount, copies_in }
 import ./sums { all_differ }
 import ./used_sums { UsedSums }
+import ./word_sums { WordSum }
 import ./words { Word }
 
 pub data Request { most_addends: AddendCount, grade: Grade?, count: PuzzleCount }

@@ -1,7 +1,8 @@
 // The sums that the editor has already printed.
 import ./looks { stand_in }
-import ./picks { Pick, in_fixed_order, is_in_order }
-import ./puzzles { Puzzle, WordSum }
+import ./picks { Pick }
+import ./puzzles { Puzzle }
+import ./word_sums { WordSum, in_fixed_order, is_in_order }
 import ./words { Word }
 
 pub type UsedSums {

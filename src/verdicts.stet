@@ -2,10 +2,11 @@
 import ./ciphers { has_solution }
 import ./looks
 import ./picks { Pick, TypedSum }
-import ./puzzles { Puzzle, WordSum }
+import ./puzzles { Puzzle }
 import ./solutions
 import ./sums { Digit, Sum, appears_in }
 import ./used_sums { UsedSums }
+import ./word_sums { WordSum }
 import ./words { Word }
 
 // A line is blamed for the first of these that applies.
@@ -52,7 +53,7 @@ pub spec fn Fault.is_first_of(self, pick: Pick, list: Set<Word>, used: UsedSums)
 }
 
 spec fn lays_out(sum: Sum, typed: WordSum) -> Bool {
-  sum.total_word() == typed.total and is_permutation(sum.addend_words(), typed.addends)
+  typed.is_made_of(sum.addend_words(), sum.total_word())
 }
 
 pub fn judge(pick: Pick, list: Set<Word>, used: UsedSums) -> Verdict {
