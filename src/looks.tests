@@ -1,6 +1,6 @@
-import ./picks
 import ./puzzles
 import ./samples { alike, every_letter }
+import ./sum_lines
 import ./used_sums { UsedSums }
 import ./verdicts
 import ./words
@@ -50,7 +50,7 @@ test "no sum has two letters of a group, in whichever case they were typed" {
 }
 
 fn verdict_with(a: Char, b: Char) -> verdicts.Verdict {
-  pick = picks.parse("{a}dfg + {a}dfg = {b}dfgl")[0]
+  pick = sum_lines.parse("{a}dfg + {a}dfg = {b}dfgl")[0]
   verdicts.judge(pick, Set.of(words.parse("{a}dfg {b}dfgl").words), UsedSums.empty())
 }
 

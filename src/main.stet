@@ -2,20 +2,20 @@
 import cli
 import io
 import system
+import ./keys
 import ./looks
 import ./notation
 import ./parts { Part }
 import ./picking
-import ./picks { Pick }
 import ./puzzles { AddendCount }
 import ./ranking { Grade, PuzzleCount }
 import ./selection { Request, Selection }
+import ./sum_lines { SumLine }
 import ./svg_page
 import ./text_page
 import ./used_sums { NotSums, UsedSums }
 import ./word_sums { WordSum }
 import ./words
-import ./keys
 
 type Format = svg | text
 
@@ -111,19 +111,19 @@ fn tell_look_alikes(list: [words.Word]) {
   }
 }
 
-fn read_picks(path: Path, options: Options) -> List<Pick> {
-  all = picks.parse(read_input(path, "the file of picks", options))
+fn read_picks(path: Path, options: Options) -> List<SumLine> {
+  all = sum_lines.parse(read_input(path, "the file of picks", options))
   if all.is_empty() { fail Failure.bad_input("the file of picks has no sum") }
   all
 }
 
-fn read_used_file(file: cli.File, options: Options) -> List<Pick> {
+fn read_used_file(file: cli.File, options: Options) -> List<SumLine> {
   claim if succeeds {
-    any picks.parse returned parsed { result == parsed }
+    any sum_lines.parse returned parsed { result == parsed }
   }
 
   which = if options.used.size > 1 { " \"{file.text()}\"" } else { "" }
-  picks.parse(read_input(file.path(), "the file of used sums{which}", options))
+  sum_lines.parse(read_input(file.path(), "the file of used sums{which}", options))
 }
 
 spec fn is_included(file: cli.File, used: UsedSums) -> Bool {
@@ -132,7 +132,7 @@ spec fn is_included(file: cli.File, used: UsedSums) -> Bool {
   }
 }
 
-spec fn was_read(line: Pick, options: Options) -> Bool {
+spec fn was_read(line: SumLine, options: Options) -> Bool {
   any read_used_file(named, _) returned lines {
     lines.has(line) and any file in options.used { identical(named, file) }
   }

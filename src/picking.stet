@@ -1,8 +1,8 @@
 // From the editor's picks to the keys that go on the page, and the rules that those have to keep.
 import parallel
 import ./keys { Key }
-import ./picks { Pick }
 import ./puzzles { Puzzle }
+import ./sum_lines { SumLine }
 import ./sums { max_addends }
 import ./used_sums { UsedSums }
 import ./verdicts { Fault }
@@ -12,16 +12,16 @@ import ./words { Word }
 pub data BadLine { number: Int, fault: Fault }
 pub data Refusal { bad_lines: List<BadLine> }
 
-spec fn is_good(pick: Pick, list: [Word], used: UsedSums) -> Bool {
+spec fn is_good(pick: SumLine, list: [Word], used: UsedSums) -> Bool {
   pick.sum is some(typed) and typed.is_good_for(list, max_addends) and not used.lists(typed)
 }
 
-spec fn asks_for(pick: Pick, sum: WordSum) -> Bool {
+spec fn asks_for(pick: SumLine, sum: WordSum) -> Bool {
   pick.sum is some(typed) and sum.is_made_of(typed.addends, typed.total)
 }
 
 // Returns the keys in the page's order.
-pub fn keys_for(all: [Pick], list: [Word], used: UsedSums = UsedSums.empty()) -> List<Key> {
+pub fn keys_for(all: [SumLine], list: [Word], used: UsedSums = UsedSums.empty()) -> List<Key> {
   // It fails just when a line is bad, and then it names every bad line and no other.
   claim succeeds == every pick in all { is_good(pick, list, used) }
   claim if fails Refusal { bad_lines } {
@@ -66,12 +66,12 @@ fn keys_in_order(all: [Puzzle]) -> List<Key> {
   worked.sorted_by(key => key.trial_count)
 }
 
-spec fn are_posed_by(all: [Pick], good: [Puzzle]) -> Bool {
+spec fn are_posed_by(all: [SumLine], good: [Puzzle]) -> Bool {
   good.size == all.size
     and every at, pick in all { pick.sum is some(typed) and good[at].poses(typed) }
 }
 
-fn puzzles_for(all: [Pick], list: [Word], used: UsedSums) -> List<Puzzle> {
+fn puzzles_for(all: [SumLine], list: [Word], used: UsedSums) -> List<Puzzle> {
   claim succeeds == every pick in all { is_good(pick, list, used) }
   claim if succeeds { are_posed_by(all, result) }
   claim if fails Refusal { bad_lines } {
@@ -98,7 +98,7 @@ fn puzzles_for(all: [Pick], list: [Word], used: UsedSums) -> List<Puzzle> {
 }
 
 // `good` has the puzzle of each pick. The first of each sum is kept.
-fn without_repeats(all: [Pick], good: [Puzzle]) -> List<Puzzle> {
+fn without_repeats(all: [SumLine], good: [Puzzle]) -> List<Puzzle> {
   proved require are_posed_by(all, good)
   claim (result.size > 0) == (all.size > 0)
   claim every puzzle in result { good.has(puzzle) }
@@ -131,7 +131,7 @@ fn without_repeats(all: [Pick], good: [Puzzle]) -> List<Puzzle> {
   kept
 }
 
-proof fn same_sum(earlier: [Pick], pick: Pick, puzzle: Puzzle, fixed: WordSum) {
+proof fn same_sum(earlier: [SumLine], pick: SumLine, puzzle: Puzzle, fixed: WordSum) {
   require pick.sum is some(typed) and puzzle.poses(typed), asks_for(pick, fixed)
   claim every sum: WordSum { puzzle.poses(sum) == asks_for(pick, sum) }
   claim every sum: WordSum {

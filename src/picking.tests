@@ -8,7 +8,7 @@ const list = words.parse(
 ).words
 
 fn shown(text: Str) -> List<Text> {
-  keys_for(picks.parse(text), list).map(key => key.puzzle.sum.in_letters())
+  keys_for(sum_lines.parse(text), list).map(key => key.puzzle.sum.in_letters())
 }
 
 // Good picks, each with the sum that it is, its trials and how it's shown.
@@ -52,7 +52,8 @@ test "sums that are pasted from a page, in any order, get the keys that they had
   set_time_limit(120s)
   winter = words.parse(ten_winter_words).words
   found = Selection(winter, Request { most_addends: 3, grade: none, count: 12 }).keys
-  var pasted = picks.parse(text_page.render("", found, :sums)).filter(pick => pick.sum is not none)
+  var pasted =
+    sum_lines.parse(text_page.render("", found, :sums)).filter(pick => pick.sum is not none)
   expect found.size == 12 and keys_for(pasted, winter) == found
 
   var rng = random.new(1)

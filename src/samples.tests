@@ -2,8 +2,8 @@
 import random
 import unicode
 import ./boards { Unknown }
-import ./picks
 import ./puzzles { Puzzle }
+import ./sum_lines
 import ./sums { Digit, Sum }
 import ./used_sums { UsedSums }
 import ./words { Word }
@@ -58,7 +58,7 @@ pub fn puzzle_of(text: Str) -> Puzzle {
 
 pub fn used(text: Str) -> UsedSums {
   var all = UsedSums.empty()
-  all.add(picks.parse(text))
+  all.add(sum_lines.parse(text))
   all
 }
 

@@ -30,14 +30,14 @@ pub type Selection {
     @keys.count(key => key.puzzle.poses(sum)) <= Int(sum.is_good_for(@list, @request.most_addends))
   }
 
-  // A good sum is passed over just when it's in the file of used sums.
+  // A good sum is passed over just when it's in a file of used sums.
   claim every sum: WordSum {
     copies_in(@unused, sum) == if @used.lists(sum) { 0 } else { copies_in(@found, sum) }
   }
 
   claim @used_count() == @found.count(each => @used.has_line_for(each.puzzle))
 
-  // No sum in that file is on the page.
+  // No used sum is on the page.
   claim every key in @keys { not @used.has_line_for(key.puzzle) }
 
   // It has as many as were asked for, or else all that are unused, and shows no other grade.
@@ -85,5 +85,5 @@ pub fn Selection.new(
   }
 }
 
-// How many of the sums that were found are in the file, whatever their grade.
+// How many of the sums that were found are used, whatever their grade.
 pub fn Selection.used_count(self) -> Int { @found.size - @unused.size }

@@ -1,12 +1,12 @@
 // The sums that the editor has already printed.
 import ./looks { stand_in }
-import ./picks { Pick }
 import ./puzzles { Puzzle }
+import ./sum_lines { SumLine }
 import ./word_sums { WordSum, in_fixed_order, is_in_order }
 import ./words { Word }
 
 pub type UsedSums {
-  pub readonly lines: ProofOnly<List<Pick>> = proof_only([]),
+  pub readonly lines: ProofOnly<List<SumLine>> = proof_only([]),
   fixed_sums: Set<WordSum> = Set(),  // in stand-ins
 }
   claim every fixed: WordSum {
@@ -21,7 +21,7 @@ spec fn all_as_compared(all: [Word]) -> [Word] { all.map(word => as_compared(wor
 
 // Once each of its letters is replaced by its stand-in, the line has these words, with its addends
 // in any order.
-spec fn reads_as(line: Pick, addends: [Word], total: Word) -> Bool {
+spec fn reads_as(line: SumLine, addends: [Word], total: Word) -> Bool {
   line.sum is some(typed)
     and as_compared(typed.total) == total
     and is_permutation(all_as_compared(typed.addends), addends)
@@ -53,7 +53,7 @@ pub fn UsedSums.empty() -> UsedSums {
 }
 
 // Adds the lines of one file. A line needn't be a puzzle, or be made of the list's words.
-pub fn UsedSums.add(edit self, lines: [Pick]) {
+pub fn UsedSums.add(edit self, lines: [SumLine]) {
   claim @lines == if succeeds { old @lines + lines } else { old @lines }
 
   // It fails just when a line isn't a sum, and then it names every such line and no other.

@@ -1,9 +1,9 @@
 // Decides whether a picked line is a puzzle, and if it isn't, why not.
 import ./ciphers { has_solution }
 import ./looks
-import ./picks { Pick, TypedSum }
 import ./puzzles { Puzzle }
 import ./solutions
+import ./sum_lines { SumLine, TypedSum }
 import ./sums { Digit, Sum, appears_in }
 import ./used_sums { UsedSums }
 import ./word_sums { WordSum }
@@ -20,7 +20,7 @@ pub type Fault =
 
 pub type Verdict = good(Puzzle) | bad(Fault)
 
-pub spec fn is_good(pick: Pick, list: Set<Word>, used: UsedSums) -> Bool {
+pub spec fn is_good(pick: SumLine, list: Set<Word>, used: UsedSums) -> Bool {
   pick.sum is some(typed)
     and is_listed(typed, list)
     and ciphers.is_puzzle(typed.addends, typed.total)
@@ -32,7 +32,7 @@ pub spec fn is_listed(typed: WordSum, list: Set<Word>) -> Bool {
 }
 
 // The fault is true of the line, and none before it is.
-pub spec fn Fault.is_first_of(self, pick: Pick, list: Set<Word>, used: UsedSums) -> Bool {
+pub spec fn Fault.is_first_of(self, pick: SumLine, list: Set<Word>, used: UsedSums) -> Bool {
   typed = pick.sum else return self is :not_a_sum
   is_legible = ciphers.is_legible(typed.addends, typed.total)
   match self {
@@ -56,7 +56,7 @@ spec fn lays_out(sum: Sum, typed: WordSum) -> Bool {
   typed.is_made_of(sum.addend_words(), sum.total_word())
 }
 
-pub fn judge(pick: Pick, list: Set<Word>, used: UsedSums) -> Verdict {
+pub fn judge(pick: SumLine, list: Set<Word>, used: UsedSums) -> Verdict {
   claim (result is :good(_)) == is_good(pick, list, used)
   claim if result is :good(puzzle) { pick.sum is some(typed) and puzzle.poses(typed) }
   claim if result is :bad(fault) { fault.is_first_of(pick, list, used) }

@@ -1,7 +1,7 @@
 import ./samples { Numbers, winter_puzzles }
 
 fn verdict_on(line: Str, list: Str) -> Verdict {
-  judge(picks.parse(line)[0], Set.of(words.parse(list).words), UsedSums.empty())
+  judge(sum_lines.parse(line)[0], Set.of(words.parse(list).words), UsedSums.empty())
 }
 
 // Every word of the line is listed, unless a list is given.

@@ -2,7 +2,7 @@
 import server/scenarios { CommandResult, read_file, run_command, write_file }
 import ../parts { Part }
 import ../picking
-import ../picks
+import ../sum_lines
 import ../svg_page
 import ../text_page
 import ../words
@@ -44,7 +44,7 @@ test "the picked sums can be printed this month, and their answers the next" wit
 }
 
 test "every part of a picked page has the same keys, in either format" with scenarios {
-  all = picking.keys_for(picks.parse(january_picks), words.parse(list_to_pick_from).words)
+  all = picking.keys_for(sum_lines.parse(january_picks), words.parse(list_to_pick_from).words)
   with_files([("words.txt", list_to_pick_from), ("picks.txt", january_picks)], () => {
     part = each(Part.all, :sums, :key, :answers)
     options = "words.txt --sums picks.txt -t January --part {part.name}"

@@ -1,4 +1,4 @@
-// Reads the editor's file of picks, which has a sum on each line.
+// Reads a file that has a sum on each line, which is either the editor's picks or her used sums.
 import unicode
 import ./sums { max_addends }
 import ./word_sums { WordSum }
@@ -7,14 +7,16 @@ import ./words { Word }
 pub type TypedSum = WordSum where 2 <= it.addends.size <= max_addends
 
 // `sum` has its addends as they were typed, and is none if the line isn't a sum.
-pub data Pick { line_number: Int, sum: TypedSum? }
+pub data SumLine { line_number: Int, sum: TypedSum? }
 
-// Every line is a pick, unless it's blank but for a comment.
-pub fn parse(text: Str) -> List<Pick> {
-  var all = List<Pick>()
+// Returns every line, unless it's blank but for a comment.
+pub fn parse(text: Str) -> List<SumLine> {
+  var all = List<SumLine>()
   for at, line in words.bare_lines(text) {
     typed = unicode.trim(line)
-    if not typed.is_empty() { all.push(Pick { line_number: at + 1, sum: sum_of(typed) }) }
+    if not typed.is_empty() {
+      all.push(SumLine { line_number: at + 1, sum: sum_of(typed) })
+    }
   }
 
   all

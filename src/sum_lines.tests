@@ -1,9 +1,9 @@
 import ./samples { word }
 
 // The last word is the total, as in "thaw hat north".
-fn pick(line_number: Int, text: Str) -> Pick {
+fn sum_line(line_number: Int, text: Str) -> SumLine {
   all = text.words().map(entry => word(entry))
-  Pick { line_number, sum: WordSum { addends: all[..all.size - 1], total: all[all.size - 1] } }
+  SumLine { line_number, sum: WordSum { addends: all[..all.size - 1], total: all[all.size - 1] } }
 }
 
 test "a sum may be typed in any case and with any spaces, or pasted from a page" {
@@ -11,7 +11,7 @@ test "a sum may be typed in any case and with any spaces, or pasted from a page"
   sum = each("hat+thaw=north", "HAT + THAW = NORTH", "\u{a0}Hat\t+thaw \u{3000}=  North ")
   remark = each("", "  (medium, 1 trial)", "()", " (a + b = c (no#1)) ")
   comment = each("", " # ice + ski = skis (easy)", ",#")
-  expect parse(number + sum + remark + comment) == [pick(1, "hat thaw north")]
+  expect parse(number + sum + remark + comment) == [sum_line(1, "hat thaw north")]
 }
 
 test "a sum adds from two to ten words" {
@@ -49,18 +49,18 @@ test "anything else isn't a sum, and no part of it is taken for one" {
     "1. ICE + SKI = SKIS  (easy, no trials) 2. THAW + HAT = NORTH  (easy, no trials)",
   )
 
-  expect parse(line) == [Pick { line_number: 1, sum: none }]
+  expect parse(line) == [SumLine { line_number: 1, sum: none }]
 }
 
 test "blank lines and comments count as lines, whatever ends them" {
   end = each("\n", "\r\n", "\r", "\u{b}", "\u{c}", "\u{85}", "\u{2028}", "\u{2029}")
   lines = ["\u{feff}# January", "a + b = c", "", " \t\u{a0}", "\u{feff}d + e = f # g", "oops", ""]
   expect parse(lines.join(end))
-    == [pick(2, "a b c"), pick(5, "d e f"), Pick { line_number: 6, sum: none }]
+    == [sum_line(2, "a b c"), sum_line(5, "d e f"), SumLine { line_number: 6, sum: none }]
   expect parse("") == []
 }
 
-test "whatever is written in a comment changes no pick" (lines: List<(Text, Bool, Text)>) {
+test "whatever is written in a comment changes no line" (lines: List<(Text, Bool, Text)>) {
   var bare = "", noted = ""
   for (drawn, is_sum, note) in lines {
     line = if is_sum { "ice + ski = skis (easy)" } else { drawn }
@@ -72,5 +72,5 @@ test "whatever is written in a comment changes no pick" (lines: List<(Text, Bool
 }
 
 test "an accent is joined to its letter, as in the list" {
-  expect parse("noe\u{308}l + kış = straße") == [pick(1, "NOËL KıŞ STRAßE")]
+  expect parse("noe\u{308}l + kış = straße") == [sum_line(1, "NOËL KıŞ STRAßE")]
 }
