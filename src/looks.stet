@@ -1,4 +1,5 @@
-// Which different letters a reader couldn't tell apart.
+// Which different letters a reader couldn't tell apart. That decides which can't share a sum, which
+// count as one in a used sum, and which of a list's letters the editor is warned about.
 import unicode
 import ./words { Word }
 
@@ -35,6 +36,7 @@ pub fn look_of(letter: Char) -> Text {
 // In a used sum, letters count as one if this is the same for both: if they look the same, or are
 // an I with or without its dot. It's only for comparing, and is never shown.
 pub fn stand_in(letter: Char) -> Char {
+  // The lines below give the same answer for these, but are slow for a long file of used sums.
   if letter is 'A'..='Z' { return letter }
 
   // If Unicode has no one character for the look, no other letter of a word has that look.

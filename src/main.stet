@@ -247,7 +247,7 @@ spec fn has_only_used_sums(options: Options) -> Bool {
   any read_list returned list {
     any read_used returned used {
       every sum: WordSum {
-        if sum.is_good_for(list.words, options.request().most_addends) { used.lists(sum) }
+        if sum.is_good_for(list.words, options.request().most_addends) { used.lists_sum(sum) }
       }
     }
   }
@@ -255,7 +255,7 @@ spec fn has_only_used_sums(options: Options) -> Bool {
 
 spec fn has_no_used_sum(all: [keys.Key]) -> Bool {
   any read_used returned used {
-    every key in all { not used.has_line_for(key.puzzle) }
+    every key in all { not used.lists_puzzle(key.puzzle) }
   }
 }
 

@@ -12,8 +12,8 @@ import ./words { Word }
 pub data BadLine { number: Int, fault: Fault }
 pub data Refusal { bad_lines: List<BadLine> }
 
-spec fn is_good(pick: SumLine, list: [Word], used: UsedSums) -> Bool {
-  pick.sum is some(typed) and typed.is_good_for(list, max_addends) and not used.lists(typed)
+spec fn is_good_pick(pick: SumLine, list: [Word], used: UsedSums) -> Bool {
+  pick.sum is some(typed) and typed.is_good_for(list, max_addends) and not used.lists_sum(typed)
 }
 
 spec fn asks_for(pick: SumLine, sum: WordSum) -> Bool {
@@ -23,10 +23,10 @@ spec fn asks_for(pick: SumLine, sum: WordSum) -> Bool {
 // Returns the keys in the page's order.
 pub fn keys_for(all: [SumLine], list: [Word], used: UsedSums = UsedSums.empty()) -> List<Key> {
   // It fails just when a line is bad, and then it names every bad line and no other.
-  claim succeeds == every pick in all { is_good(pick, list, used) }
+  claim succeeds == every pick in all { is_good_pick(pick, list, used) }
   claim if fails Refusal { bad_lines } {
     bad_lines.map(line => line.number)
-      == all.filter(pick => not is_good(pick, list, used)).map(pick => pick.line_number)
+      == all.filter(pick => not is_good_pick(pick, list, used)).map(pick => pick.line_number)
   }
 
   // The page has each picked sum once and no other, and its counts of trials never fall.
@@ -37,7 +37,7 @@ pub fn keys_for(all: [SumLine], list: [Word], used: UsedSums = UsedSums.empty())
   }
 
   claim if succeeds {
-    every key in result { not used.has_line_for(key.puzzle) }
+    every key in result { not used.lists_puzzle(key.puzzle) }
   }
 
   claim if succeeds { (result.size > 0) == (all.size > 0) }
@@ -46,7 +46,7 @@ pub fn keys_for(all: [SumLine], list: [Word], used: UsedSums = UsedSums.empty())
   }
 
   good = puzzles_for(all, list, used)
-  prove every at, puzzle in good { not used.has_line_for(puzzle) } by {
+  prove every at, puzzle in good { not used.lists_puzzle(puzzle) } by {
     if all[at].sum is some(typed) { used_sums.order_is_ignored(used, puzzle, typed) }
   }
 
@@ -72,11 +72,11 @@ spec fn are_posed_by(all: [SumLine], good: [Puzzle]) -> Bool {
 }
 
 fn puzzles_for(all: [SumLine], list: [Word], used: UsedSums) -> List<Puzzle> {
-  claim succeeds == every pick in all { is_good(pick, list, used) }
+  claim succeeds == every pick in all { is_good_pick(pick, list, used) }
   claim if succeeds { are_posed_by(all, result) }
   claim if fails Refusal { bad_lines } {
     bad_lines.map(line => line.number)
-      == all.filter(pick => not is_good(pick, list, used)).map(pick => pick.line_number)
+      == all.filter(pick => not is_good_pick(pick, list, used)).map(pick => pick.line_number)
   }
 
   listed = Set.of(list)
@@ -84,7 +84,7 @@ fn puzzles_for(all: [SumLine], list: [Word], used: UsedSums) -> List<Puzzle> {
   var good = List<Puzzle>(), bad_lines = List<BadLine>()
   for at, pick in all {
     invariant bad_lines.map(line => line.number)
-      == all[..at].filter(each => not is_good(each, list, used)).map(each => each.line_number)
+      == all[..at].filter(each => not is_good_pick(each, list, used)).map(each => each.line_number)
     invariant if bad_lines.is_empty() { are_posed_by(all[..at], good) }
 
     match judged[at] {

@@ -32,13 +32,13 @@ pub type Selection {
 
   // A good sum is passed over just when it's in a file of used sums.
   claim every sum: WordSum {
-    copies_in(@unused, sum) == if @used.lists(sum) { 0 } else { copies_in(@found, sum) }
+    copies_in(@unused, sum) == if @used.lists_sum(sum) { 0 } else { copies_in(@found, sum) }
   }
 
-  claim @used_count() == @found.count(each => @used.has_line_for(each.puzzle))
+  claim @used_count() == @found.count(each => @used.lists_puzzle(each.puzzle))
 
   // No used sum is on the page.
-  claim every key in @keys { not @used.has_line_for(key.puzzle) }
+  claim every key in @keys { not @used.lists_puzzle(key.puzzle) }
 
   // It has as many as were asked for, or else all that are unused, and shows no other grade.
   claim match @request.grade {

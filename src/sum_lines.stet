@@ -24,13 +24,13 @@ pub fn parse(text: Str) -> List<SumLine> {
 
 fn sum_of(line: Str) -> TypedSum? {
   (left, right) = without_remark(without_number(line)).cut('=')
-  total = try word_of(try right)
+  total = try trimmed_spelling(try right)
   var addends = List<Word>()
-  for entry in left.split('+') { addends.push(try word_of(entry)) }
+  for entry in left.split('+') { addends.push(try trimmed_spelling(entry)) }
   TypedSum.of(WordSum { addends, total })
 }
 
-fn word_of(entry: Str) -> Word? { words.spelling_of(unicode.trim(entry)) }
+fn trimmed_spelling(entry: Str) -> Word? { words.spelling_of(unicode.trim(entry)) }
 
 fn without_number(line: Str) -> Str {
   (number, rest) = unicode.split_prefix_where(line, c => c.is_digit())

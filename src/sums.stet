@@ -77,12 +77,12 @@ pub spec fn spells(spelling: [Letter], letters: [Char], word: [Char]) -> Bool {
 }
 
 // A row of the sum, read back as a word.
-pub spec fn Sum.word_of(self, row: Spelling) -> Word {
+pub spec fn Sum.row_word(self, row: Spelling) -> Word {
   row.map(letter => @letters.get(letter) else '?')
 }
 
-pub spec fn Sum.addend_words(self) -> [Word] { @addends.map(row => @word_of(row)) }
-pub spec fn Sum.total_word(self) -> Word { @word_of(@total) }
+pub spec fn Sum.addend_words(self) -> [Word] { @addends.map(row => @row_word(row)) }
+pub spec fn Sum.total_word(self) -> Word { @row_word(@total) }
 
 pub spec fn appears_in(letter: Char, addends: [Word], total: Word) -> Bool {
   total.has(letter) or any word in addends { word.has(letter) }

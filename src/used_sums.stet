@@ -28,11 +28,12 @@ spec fn reads_as(line: SumLine, addends: [Word], total: Word) -> Bool {
 }
 
 // Some line is this sum, but for the order of its addends and for letters that count as one.
-pub spec fn UsedSums.lists(self, sum: WordSum) -> Bool {
+pub spec fn UsedSums.lists_sum(self, sum: WordSum) -> Bool {
   @lines.any(line => reads_as(line, all_as_compared(sum.addends), as_compared(sum.total)))
 }
 
-pub spec fn UsedSums.has_line_for(self, puzzle: Puzzle) -> Bool {
+// It asks the same of a puzzle's words. `order_is_ignored` shows that the two agree.
+pub spec fn UsedSums.lists_puzzle(self, puzzle: Puzzle) -> Bool {
   addends = all_as_compared(puzzle.sum.addend_words())
   @lines.any(line => reads_as(line, addends, as_compared(puzzle.sum.total_word())))
 }
@@ -84,9 +85,9 @@ pub fn UsedSums.add(edit self, lines: [SumLine]) {
 }
 
 pub fn UsedSums.has(self, puzzle: Puzzle) -> Bool {
-  claim result == @has_line_for(puzzle)
+  claim result == @lists_puzzle(puzzle)
   claim every sum: WordSum {
-    if puzzle.poses(sum) { result == @lists(sum) }
+    if puzzle.poses(sum) { result == @lists_sum(sum) }
   }
 
   // Whichever letters count as one, a sum that was copied letter for letter is never missed.
@@ -95,7 +96,7 @@ pub fn UsedSums.has(self, puzzle: Puzzle) -> Bool {
   }
 
   prove every sum: WordSum {
-    if puzzle.poses(sum) { @has_line_for(puzzle) == @lists(sum) }
+    if puzzle.poses(sum) { @lists_puzzle(puzzle) == @lists_sum(sum) }
   } by {
     order_is_ignored(self, puzzle, sum)
   }
@@ -104,7 +105,7 @@ pub fn UsedSums.has(self, puzzle: Puzzle) -> Bool {
 }
 
 pub proof fn order_is_ignored(used: UsedSums, puzzle: Puzzle, sum: WordSum) {
-  claim if puzzle.poses(sum) { used.has_line_for(puzzle) == used.lists(sum) }
+  claim if puzzle.poses(sum) { used.lists_puzzle(puzzle) == used.lists_sum(sum) }
 
   permutation_map(puzzle.sum.addend_words(), sum.addends, word => as_compared(word))
 }

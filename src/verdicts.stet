@@ -20,11 +20,12 @@ pub type Fault =
 
 pub type Verdict = good(Puzzle) | bad(Fault)
 
-pub spec fn is_good(pick: SumLine, list: Set<Word>, used: UsedSums) -> Bool {
+// No fault applies to the line.
+pub spec fn is_faultless(pick: SumLine, list: Set<Word>, used: UsedSums) -> Bool {
   pick.sum is some(typed)
     and is_listed(typed, list)
     and ciphers.is_puzzle(typed.addends, typed.total)
-    and not used.lists(typed)
+    and not used.lists_sum(typed)
 }
 
 pub spec fn is_listed(typed: WordSum, list: Set<Word>) -> Bool {
@@ -47,8 +48,9 @@ pub spec fn Fault.is_first_of(self, pick: SumLine, list: Set<Word>, used: UsedSu
       and first != second
       and sum.is_solved_by(first)
       and sum.is_solved_by(second)
-    :already_used =>
-      is_listed(typed, list) and ciphers.is_puzzle(typed.addends, typed.total) and used.lists(typed)
+    :already_used => is_listed(typed, list)
+      and ciphers.is_puzzle(typed.addends, typed.total)
+      and used.lists_sum(typed)
   }
 }
 
@@ -57,7 +59,7 @@ spec fn lays_out(sum: Sum, typed: WordSum) -> Bool {
 }
 
 pub fn judge(pick: SumLine, list: Set<Word>, used: UsedSums) -> Verdict {
-  claim (result is :good(_)) == is_good(pick, list, used)
+  claim (result is :good(_)) == is_faultless(pick, list, used)
   claim if result is :good(puzzle) { pick.sum is some(typed) and puzzle.poses(typed) }
   claim if result is :bad(fault) { fault.is_first_of(pick, list, used) }
 

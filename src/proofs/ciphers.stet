@@ -40,8 +40,10 @@ proof fn same_verdict(cipher: Cipher, sum: Sum) {
   spec digits = cipher.digits_for(sum)
   same_differences(cipher, sum)
   same_number(cipher, sum, sum.total, sum.total_word())
-  prove every row in sum.addends { sums.value(row, digits) == cipher.number(sum.word_of(row)) } by {
-    same_number(cipher, sum, row, sum.word_of(row))
+  prove every row in sum.addends {
+    sums.value(row, digits) == cipher.number(sum.row_word(row))
+  } by {
+    same_number(cipher, sum, row, sum.row_word(row))
   }
 
   prove sum.addends.sum(row => sums.value(row, digits))
