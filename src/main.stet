@@ -2,50 +2,19 @@
 import cli
 import io
 import system
+import ./command_line { Options }
 import ./keys
 import ./looks
 import ./notation
-import ./parts { Part }
 import ./picking
-import ./puzzles { AddendCount }
-import ./ranking { Grade, PuzzleCount }
-import ./selection { Request, Selection }
+import ./ranking { Grade }
+import ./selection { Selection }
 import ./sum_lines { SumLine }
 import ./svg_page
 import ./text_page
 import ./used_sums { NotSums, UsedSums }
 import ./word_sums { WordSum }
 import ./words
-
-type Format = svg | text
-
-// Finds sums such as SEND + MORE = MONEY in a word list, and makes a page of them with a worked
-// key.
-data Options {
-  list: cli.File?,  // the word list, or else standard input
-  out: cli.File?,  // save the page here, and don't print it
-  format: Format = :svg,  // what kind of page to make
-  part: Part = :all,  // which part of the page to make
-  title: Text = "Sums Spelled in Words",  // the page's heading
-  sums: cli.File?,  // use the sums in this file, one on each line, and don't search
-  used: List<cli.File>,  // keep the sums in this file off the page
-  count: PuzzleCount?,  // put up to N sums on the page, 6 by default
-  grade: Grade?,  // use only sums of this grade, and not a mix
-  addends: AddendCount?,  // add up to N words in a sum, 2 by default
-}
-
-Options is cli.Cli {
-  list as "WORDS",
-  out as "-o --out",
-  format as "-f --format",
-  part as "--part",
-  title as "-t --title",
-  sums as "--sums",
-  used as "--used",
-  count as "-n --count",
-  grade as "-g --grade",
-  addends as "-a --addends"
-}
 
 type Failure = nothing_found(Text) | all_used(Text) | bad_input(Text) | write_failed(Text)
 
@@ -187,27 +156,6 @@ fn summary(word_count: Int, selected: Selection, options: Options) -> Text {
   "{tried}, {grades.size.with_commas()} with exactly one solution ({tally(grades)}){used}"
 }
 
-fn Options.request(self) -> Request {
-  Request { most_addends: @addends else 2, grade: @grade, count: @count else 6 }
-}
-
-// Those that were given, of the options that only a search has a use for.
-fn Options.search_options(self) -> List<Text> {
-  var given = List<Text>()
-  if @count is not none { given.push("--count") }
-  if @grade is not none { given.push("--grade") }
-  if @addends is not none { given.push("--addends") }
-  given
-}
-
-// cli keeps only the last of a repeated option, and if this one were a List, --help would say that
-// it can be repeated. A value can't be mistaken for it, as cli makes that be joined to its name.
-fn sums_option_count() -> Int {
-  args = Env.args()
-  options_end = args.find_where(arg => arg == "--") else args.size
-  args[..options_end].count(arg => arg == "--sums" or arg.starts_with("--sums="))
-}
-
 // These are all the keys that were selected for these files and options, and there are some.
 spec fn is_selected(all: [keys.Key], options: Options) -> Bool {
   all.size > 0 and any read_list returned list {
@@ -292,12 +240,6 @@ fn picked_keys(path: Path, options: Options) -> List<keys.Key> {
   claim never fails :nothing_found(_)
   claim never fails :all_used(_)
 
-  if sums_option_count() > 1 { fail Failure.bad_input("--sums can be given only once") }
-  clashing = options.search_options()
-  if not clashing.is_empty() {
-    fail Failure.bad_input("--sums can't be used with {notation.listed(clashing, "or")}")
-  }
-
   used = read_used(options)
   picked = read_picks(path, options)
   list = read_list(options)
@@ -331,6 +273,7 @@ fn run(options: Options) {
   claim if fails :all_used(_) { io.save_or_print never called }
   claim if fails :all_used(_) and options.grade is none { has_only_used_sums(options) }
 
+  if options.clash() is some(why) { fail Failure.bad_input(why) }
   all = if options.sums is some(file) {
     picked_keys(file.path(), options)
   } else {
