@@ -1,13 +1,10 @@
 // The command: reads a word list, and prints or saves a page of the puzzles that it yields.
 import cli
 import io
-import system
 import ./command_line { Options }
 import ./keys
-import ./looks
-import ./notation
-import ./picking
-import ./ranking { Grade }
+import ./messages { BadLines, Failure, Naming, tell }
+import ./picking { BadLine }
 import ./selection { Selection }
 import ./sum_lines { SumLine }
 import ./svg_page
@@ -15,8 +12,6 @@ import ./text_page
 import ./used_sums { NotSums, UsedSums }
 import ./word_sums { WordSum }
 import ./words
-
-type Failure = nothing_found(Text) | all_used(Text) | bad_input(Text) | write_failed(Text)
 
 // The input's file may be named, or else standard input may be redirected from it.
 fn is_read_from(input: Path?, target: io.Stat) -> Bool {
@@ -56,53 +51,48 @@ fn would_tell_into_input(options: Options) -> Bool {
   inputs.any(input => is_read_from(input, target) catch _ { false })
 }
 
-fn read_input(input: Path?, name: Str, options: Options) -> Text {
+fn read_input(input: Path?, naming: Naming, options: Options) -> Text {
   contents = {
-    if would_overwrite(input, options) { fail Failure.bad_input("the page would overwrite {name}") }
+    if would_overwrite(input, options) {
+      fail Failure.bad_input("the page would overwrite {naming.file}")
+    }
+
     io.reader_or_stdin(input).read_all()
   } catch io.Error(e) {
     fail Failure.bad_input("{e}")
   }
 
-  contents.into_text() else fail Failure.bad_input("{name} isn't UTF-8 text")
+  contents.into_text() else fail Failure.bad_input("{naming.file} isn't UTF-8 text")
 }
 
 fn read_list(options: Options) -> words.WordList {
-  list = words.parse(read_input(options.list?.path(), "the word list", options))
+  list = words.parse(read_input(options.list?.path(), messages.list_naming, options))
   for entry, flaw in list.left_out { tell("left out \"{entry}\", which {flaw.description}") }
   list
 }
 
-fn tell_look_alikes(list: [words.Word]) {
-  for group in looks.look_alikes_in(list) {
-    letters = notation.listed(group.map(sighting => sighting.description()), "and")
-    tell("these letters look the same, so they can't share a sum: {letters}")
-  }
-}
-
 fn read_picks(path: Path, options: Options) -> List<SumLine> {
-  all = sum_lines.parse(read_input(path, "the file of picks", options))
+  all = sum_lines.parse(read_input(path, messages.picks_naming, options))
   if all.is_empty() { fail Failure.bad_input("the file of picks has no sum") }
   all
 }
 
-fn read_used_file(file: cli.File, options: Options) -> List<SumLine> {
+fn read_used_file(file: cli.File, naming: Naming, options: Options) -> List<SumLine> {
   claim if succeeds {
     any sum_lines.parse returned parsed { result == parsed }
   }
 
-  which = if options.used.size > 1 { " \"{file.text()}\"" } else { "" }
-  sum_lines.parse(read_input(file.path(), "the file of used sums{which}", options))
+  sum_lines.parse(read_input(file.path(), naming, options))
 }
 
 spec fn is_included(file: cli.File, used: UsedSums) -> Bool {
-  any read_used_file(named, _) returned lines {
+  any read_used_file(named, _, _) returned lines {
     identical(named, file) and every line in lines { used.lines.has(line) }
   }
 }
 
 spec fn was_read(line: SumLine, options: Options) -> Bool {
-  any read_used_file(named, _) returned lines {
+  any read_used_file(named, _, _) returned lines {
     lines.has(line) and any file in options.used { identical(named, file) }
   }
 }
@@ -117,43 +107,20 @@ fn read_used(options: Options) -> UsedSums {
     every line in result.lines { was_read(line, options) }
   }
 
-  has_several = options.used.size > 1
-  var used = UsedSums.empty(), bad_count = 0
+  var used = UsedSums.empty(), bad = BadLines()
   for at, file in options.used {
-    invariant if bad_count == 0 {
+    invariant if bad.count == 0 {
       every earlier in options.used[..at] { is_included(earlier, used) }
     }
 
-    used.add(read_used_file(file, options)) catch NotSums { line_numbers } {
-      place = if has_several { "{file.text()}: " } else { "" }
-      for number in line_numbers { tell("{place}line {number} isn't a sum") }
-      bad_count += line_numbers.size
+    naming = messages.used_naming(file.text(), options.used.size)
+    used.add(read_used_file(file, naming, options)) catch NotSums { line_numbers } {
+      bad.report(naming, line_numbers.map(number => BadLine { number, fault: :not_a_sum }))
     }
   }
 
-  if bad_count > 0 {
-    blamed = if has_several { "files of used sums have" } else { "file of used sums has" }
-    count = bad_count.with_noun("bad line", "bad lines")
-    fail Failure.bad_input("no page was made, as the {blamed} {count}")
-  }
-
+  if bad.count > 0 { fail Failure.bad_input(bad.summary()) }
   used
-}
-
-fn tally(all: [Grade]) -> Text {
-  Grade.all.map(grade => "{all.count(each => each == grade).with_commas()} {grade.name}").join(", ")
-}
-
-fn summary(word_count: Int, selected: Selection, options: Options) -> Text {
-  grades = selected.found.map(each => each.grade())
-  tried = "{word_count.with_noun("word", "words")}, {selected.tried.with_noun("sum", "sums")} tried"
-  used = if options.used.is_empty() {
-    ""
-  } else {
-    ", {selected.used_count().with_commas()} already used"
-  }
-
-  "{tried}, {grades.size.with_commas()} with exactly one solution ({tally(grades)}){used}"
 }
 
 // These are all the keys that were selected for these files and options, and there are some.
@@ -218,10 +185,12 @@ fn searched_keys(options: Options) -> List<keys.Key> {
 
   used = read_used(options)
   list = read_list(options)
-  tell_look_alikes(list.words)
+  messages.tell_look_alikes(list.words)
   request = options.request()
   selected = Selection(list.words, request, used)
-  tell(summary(list.words.size, selected, options))
+  tell(
+    messages.search_summary(list.words.size, selected, has_used_files: not options.used.is_empty())
+  )
   if selected.keys.is_empty() {
     kind = options.grade.map(grade => "{grade.name} puzzle") else "puzzle"
     advice = "More words or a larger --addends may help"
@@ -244,13 +213,12 @@ fn picked_keys(path: Path, options: Options) -> List<keys.Key> {
   picked = read_picks(path, options)
   list = read_list(options)
   all = picking.keys_for(picked, list.words, used) catch refusal {
-    for line in refusal.bad_lines { tell("line {line.number} {line.fault.description()}") }
-    count = refusal.bad_lines.size.with_noun("bad line", "bad lines")
-    fail Failure.bad_input("no page was made, as the file of picks has {count}")
+    var bad = BadLines()
+    bad.report(messages.picks_naming, refusal.bad_lines)
+    fail Failure.bad_input(bad.summary())
   }
 
-  counts = "{list.words.size.with_noun("word", "words")}, {all.size.with_noun("sum", "sums")}"
-  tell("{counts} picked ({tally(all.map(key => key.grade))})")
+  tell(messages.picks_summary(list.words.size, all))
   all
 }
 
@@ -289,8 +257,6 @@ fn run(options: Options) {
     fail Failure.write_failed("{e}")
   }
 }
-
-fn tell(message: Str) { Log.line("wordsums: {system.unquoted_line(message)}") }
 
 pub fn main() -> u8 {
   options = cli.read<Options>("wordsums") catch e { return cli.report(e) }
