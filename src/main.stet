@@ -3,8 +3,9 @@ import cli
 import io
 import ./command_line { Options }
 import ./keys
-import ./messages { BadLines, Failure, Naming, tell }
+import ./messages { BadLines, Failure, tell }
 import ./picking { BadLine }
+import ./run_files { Input, Inputs }
 import ./selection { Selection }
 import ./sum_lines { SumLine }
 import ./svg_page
@@ -13,109 +14,56 @@ import ./used_sums { NotSums, UsedSums }
 import ./word_sums { WordSum }
 import ./words
 
-// The input's file may be named, or else standard input may be redirected from it.
-fn is_read_from(input: Path?, target: io.Stat) -> Bool {
-  if input is some(path) {
-    io.stat(path) is some(source) and source.is_same_file(target)
-  } else {
-    Stdin.stat_file() is :ok(source) and source.is_same_file(target)
-  }
-}
-
-fn written_file(path: Path) -> io.Stat? {
-  io.stat(path) catch e { fail Failure.write_failed("{e}") }
-}
-
-// Returns none for a terminal or a pipe, which can't be spoiled.
-fn file_behind(stream: Path) -> io.Stat? {
-  found = try written_file(stream)
-  if found.kind is :file { found } else { none }
-}
-
-fn would_overwrite(input: Path?, options: Options) -> Bool {
-  target = if options.out is some(out) {
-    written_file(out.path())
-  } else {
-    file_behind("/dev/stdout")
-  }
-
-  target is some(file) and is_read_from(input, file)
-}
-
-fn would_tell_into_input(options: Options) -> Bool {
-  target = file_behind("/dev/stderr") else return false
-  var inputs = [options.list?.path()] + options.used.map(file => some(file.path()))
-  if options.sums is some(file) { inputs.push(file.path()) }
-
-  // An input that can't be looked at is reported when it's read.
-  inputs.any(input => is_read_from(input, target) catch _ { false })
-}
-
-fn read_input(input: Path?, naming: Naming, options: Options) -> Text {
-  contents = {
-    if would_overwrite(input, options) {
-      fail Failure.bad_input("the page would overwrite {naming.file}")
-    }
-
-    io.reader_or_stdin(input).read_all()
-  } catch io.Error(e) {
-    fail Failure.bad_input("{e}")
-  }
-
-  contents.into_text() else fail Failure.bad_input("{naming.file} isn't UTF-8 text")
-}
-
-fn read_list(options: Options) -> words.WordList {
-  list = words.parse(read_input(options.list?.path(), messages.list_naming, options))
+fn read_list(inputs: Inputs) -> words.WordList {
+  list = words.parse(inputs.list.read())
   for entry, flaw in list.left_out { tell("left out \"{entry}\", which {flaw.description}") }
   list
 }
 
-fn read_picks(path: Path, options: Options) -> List<SumLine> {
-  all = sum_lines.parse(read_input(path, messages.picks_naming, options))
+fn read_picks(input: Input) -> List<SumLine> {
+  all = sum_lines.parse(input.read())
   if all.is_empty() { fail Failure.bad_input("the file of picks has no sum") }
   all
 }
 
-fn read_used_file(file: cli.File, naming: Naming, options: Options) -> List<SumLine> {
+fn read_used_file(input: Input) -> List<SumLine> {
   claim if succeeds {
     any sum_lines.parse returned parsed { result == parsed }
   }
 
-  sum_lines.parse(read_input(file.path(), naming, options))
+  sum_lines.parse(input.read())
 }
 
-spec fn is_included(file: cli.File, used: UsedSums) -> Bool {
-  any read_used_file(named, _, _) returned lines {
-    identical(named, file) and every line in lines { used.lines.has(line) }
+spec fn is_included(input: Input, used: UsedSums) -> Bool {
+  any read_used_file(named) returned lines {
+    identical(named, input) and every line in lines { used.lines.has(line) }
   }
 }
 
-spec fn was_read(line: SumLine, options: Options) -> Bool {
-  any read_used_file(named, _, _) returned lines {
-    lines.has(line) and any file in options.used { identical(named, file) }
+spec fn was_read(line: SumLine, inputs: Inputs) -> Bool {
+  any read_used_file(named) returned lines {
+    lines.has(line) and any input in inputs.used { identical(named, input) }
   }
 }
 
-fn read_used(options: Options) -> UsedSums {
+fn read_used(inputs: Inputs) -> UsedSums {
   // It has every line of every file, and no other.
   claim if succeeds {
-    every file in options.used { is_included(file, result) }
+    every input in inputs.used { is_included(input, result) }
   }
 
   claim if succeeds {
-    every line in result.lines { was_read(line, options) }
+    every line in result.lines { was_read(line, inputs) }
   }
 
   var used = UsedSums.empty(), bad = BadLines()
-  for at, file in options.used {
+  for at, input in inputs.used {
     invariant if bad.count == 0 {
-      every earlier in options.used[..at] { is_included(earlier, used) }
+      every earlier in inputs.used[..at] { is_included(earlier, used) }
     }
 
-    naming = messages.used_naming(file.text(), options.used.size)
-    used.add(read_used_file(file, naming, options)) catch NotSums { line_numbers } {
-      bad.report(naming, line_numbers.map(number => BadLine { number, fault: :not_a_sum }))
+    used.add(read_used_file(input)) catch NotSums { line_numbers } {
+      bad.report(input.naming, line_numbers.map(number => BadLine { number, fault: :not_a_sum }))
     }
   }
 
@@ -178,13 +126,13 @@ spec fn is_wanted(all: [keys.Key], options: Options) -> Bool {
   if options.sums is none { is_selected(all, options) } else { is_picked(all) }
 }
 
-fn searched_keys(options: Options) -> List<keys.Key> {
+fn searched_keys(inputs: Inputs, options: Options) -> List<keys.Key> {
   claim if succeeds { is_selected(result, options) and has_no_used_sum(result) }
   claim if fails :nothing_found(_) and options.grade is none { has_no_good_sum(options) }
   claim if fails :all_used(_) and options.grade is none { has_only_used_sums(options) }
 
-  used = read_used(options)
-  list = read_list(options)
+  used = read_used(inputs)
+  list = read_list(inputs)
   messages.tell_look_alikes(list.words)
   request = options.request()
   selected = Selection(list.words, request, used)
@@ -204,17 +152,17 @@ fn searched_keys(options: Options) -> List<keys.Key> {
   selected.keys
 }
 
-fn picked_keys(path: Path, options: Options) -> List<keys.Key> {
+fn picked_keys(picks: Input, inputs: Inputs) -> List<keys.Key> {
   claim if succeeds { is_picked(result) and has_no_used_sum(result) }
   claim never fails :nothing_found(_)
   claim never fails :all_used(_)
 
-  used = read_used(options)
-  picked = read_picks(path, options)
-  list = read_list(options)
+  used = read_used(inputs)
+  picked = read_picks(picks)
+  list = read_list(inputs)
   all = picking.keys_for(picked, list.words, used) catch refusal {
     var bad = BadLines()
-    bad.report(messages.picks_naming, refusal.bad_lines)
+    bad.report(picks.naming, refusal.bad_lines)
     fail Failure.bad_input(bad.summary())
   }
 
@@ -241,11 +189,15 @@ fn run(options: Options) {
   claim if fails :all_used(_) { io.save_or_print never called }
   claim if fails :all_used(_) and options.grade is none { has_only_used_sums(options) }
 
+  // Nothing is said until it's known that standard error isn't an input.
+  claim before tell(_) { Inputs.new returned _ }
+
+  inputs = Inputs(options)
   if options.clash() is some(why) { fail Failure.bad_input(why) }
-  all = if options.sums is some(file) {
-    picked_keys(file.path(), options)
+  all = if inputs.picks is some(picks) {
+    picked_keys(picks, inputs)
   } else {
-    searched_keys(options)
+    searched_keys(inputs, options)
   }
 
   page = match options.format {
@@ -253,22 +205,17 @@ fn run(options: Options) {
     :text => text_page.render(options.title, all, options.part)
   }
 
-  io.save_or_print(options.out?.path(), add => add(page)) catch e {
-    fail Failure.write_failed("{e}")
-  }
+  run_files.save_page(options.out?.path(), page)
 }
 
 pub fn main() -> u8 {
   options = cli.read<Options>("wordsums") catch e { return cli.report(e) }
-  {
-    // Even saying why would change that file.
-    if would_tell_into_input(options) { return 2 }
-    run(options)
-  } catch failure {
+  run(options) catch failure {
     (exit_code, message) = match failure {
       :nothing_found(why) | :all_used(why) => (u8(1), why)
       :bad_input(why) => (u8(2), why)
       :write_failed(why) => (u8(3), why)
+      :stderr_is_input => return 2
     }
 
     tell(message)

@@ -9,7 +9,12 @@ import ./selection { Selection }
 import ./words { Word }
 
 // Why a run ends without a page.
-pub type Failure = nothing_found(Text) | all_used(Text) | bad_input(Text) | write_failed(Text)
+pub type Failure =
+  | nothing_found(Text)
+  | all_used(Text)
+  | bad_input(Text)
+  | write_failed(Text)
+  | stderr_is_input  // It has no message, since even saying why would change that file.
 
 pub fn tell(message: Str) { Log.line("wordsums: {system.unquoted_line(message)}") }
 
