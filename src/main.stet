@@ -2,131 +2,19 @@
 import cli
 import io
 import ./command_line { Options }
-import ./keys
+import ./keys { Key }
 import ./messages { BadLines, Failure, tell }
-import ./picking { BadLine }
+import ./picking
+import ./reading { read_list, read_picks, read_used }
+import ./run_claims {
+  has_no_good_sum, has_no_used_sum, has_only_used_sums, is_picked, is_selected, is_wanted,
+}
 import ./run_files { Input, Inputs }
 import ./selection { Selection }
-import ./sum_lines { SumLine }
 import ./svg_page
 import ./text_page
-import ./used_sums { NotSums, UsedSums }
-import ./word_sums { WordSum }
-import ./words
 
-fn read_list(inputs: Inputs) -> words.WordList {
-  list = words.parse(inputs.list.read())
-  for entry, flaw in list.left_out { tell("left out \"{entry}\", which {flaw.description}") }
-  list
-}
-
-fn read_picks(input: Input) -> List<SumLine> {
-  all = sum_lines.parse(input.read())
-  if all.is_empty() { fail Failure.bad_input("the file of picks has no sum") }
-  all
-}
-
-fn read_used_file(input: Input) -> List<SumLine> {
-  claim if succeeds {
-    any sum_lines.parse returned parsed { result == parsed }
-  }
-
-  sum_lines.parse(input.read())
-}
-
-spec fn is_included(input: Input, used: UsedSums) -> Bool {
-  any read_used_file(named) returned lines {
-    identical(named, input) and every line in lines { used.lines.has(line) }
-  }
-}
-
-spec fn was_read(line: SumLine, inputs: Inputs) -> Bool {
-  any read_used_file(named) returned lines {
-    lines.has(line) and any input in inputs.used { identical(named, input) }
-  }
-}
-
-fn read_used(inputs: Inputs) -> UsedSums {
-  // It has every line of every file, and no other.
-  claim if succeeds {
-    every input in inputs.used { is_included(input, result) }
-  }
-
-  claim if succeeds {
-    every line in result.lines { was_read(line, inputs) }
-  }
-
-  var used = UsedSums.empty(), bad = BadLines()
-  for at, input in inputs.used {
-    invariant if bad.count == 0 {
-      every earlier in inputs.used[..at] { is_included(earlier, used) }
-    }
-
-    used.add(read_used_file(input)) catch NotSums { line_numbers } {
-      bad.report(input.naming, line_numbers.map(number => BadLine { number, fault: :not_a_sum }))
-    }
-  }
-
-  if bad.count > 0 { fail Failure.bad_input(bad.summary()) }
-  used
-}
-
-// These are all the keys that were selected for these files and options, and there are some.
-spec fn is_selected(all: [keys.Key], options: Options) -> Bool {
-  all.size > 0 and any read_list returned list {
-    any read_used returned used {
-      any Selection.new returned selected {
-        selected.list == list.words
-          and selected.used.lines == used.lines
-          and selected.request == options.request()
-          and selected.keys == all
-      }
-    }
-  }
-}
-
-// These are the keys for the picks, the list and the used sums that were read, and there are some.
-spec fn is_picked(all: [keys.Key]) -> Bool {
-  all.size > 0 and any read_list returned list {
-    any read_picks returned picked {
-      any read_used returned used {
-        any picking.keys_for(given, listed, avoided) returned worked {
-          given == picked and listed == list.words and avoided.lines == used.lines and worked == all
-        }
-      }
-    }
-  }
-}
-
-spec fn has_no_good_sum(options: Options) -> Bool {
-  any read_list returned list {
-    every sum: WordSum {
-      not sum.is_good_for(list.words, options.request().most_addends)
-    }
-  }
-}
-
-spec fn has_only_used_sums(options: Options) -> Bool {
-  any read_list returned list {
-    any read_used returned used {
-      every sum: WordSum {
-        if sum.is_good_for(list.words, options.request().most_addends) { used.lists_sum(sum) }
-      }
-    }
-  }
-}
-
-spec fn has_no_used_sum(all: [keys.Key]) -> Bool {
-  any read_used returned used {
-    every key in all { not used.lists_puzzle(key.puzzle) }
-  }
-}
-
-spec fn is_wanted(all: [keys.Key], options: Options) -> Bool {
-  if options.sums is none { is_selected(all, options) } else { is_picked(all) }
-}
-
-fn searched_keys(inputs: Inputs, options: Options) -> List<keys.Key> {
+fn searched_keys(inputs: Inputs, options: Options) -> List<Key> {
   claim if succeeds { is_selected(result, options) and has_no_used_sum(result) }
   claim if fails :nothing_found(_) and options.grade is none { has_no_good_sum(options) }
   claim if fails :all_used(_) and options.grade is none { has_only_used_sums(options) }
@@ -136,9 +24,8 @@ fn searched_keys(inputs: Inputs, options: Options) -> List<keys.Key> {
   messages.tell_look_alikes(list.words)
   request = options.request()
   selected = Selection(list.words, request, used)
-  tell(
-    messages.search_summary(list.words.size, selected, has_used_files: not options.used.is_empty())
-  )
+  has_used_files = not inputs.used.is_empty()
+  tell(messages.search_summary(list.words.size, selected, has_used_files))
   if selected.keys.is_empty() {
     kind = options.grade.map(grade => "{grade.name} puzzle") else "puzzle"
     advice = "More words or a larger --addends may help"
@@ -152,7 +39,7 @@ fn searched_keys(inputs: Inputs, options: Options) -> List<keys.Key> {
   selected.keys
 }
 
-fn picked_keys(picks: Input, inputs: Inputs) -> List<keys.Key> {
+fn picked_keys(picks: Input, inputs: Inputs) -> List<Key> {
   claim if succeeds { is_picked(result) and has_no_used_sum(result) }
   claim never fails :nothing_found(_)
   claim never fails :all_used(_)
