@@ -48,6 +48,9 @@ pub fn read_used(inputs: Inputs) -> UsedSums {
     every line in result.lines { was_read(line, inputs) }
   }
 
+  claim never fails :nothing_found(_)
+  claim never fails :all_used(_)
+
   var used = UsedSums.empty(), bad = BadLines()
   for at, input in inputs.used {
     invariant if bad.count == 0 {
