@@ -18,7 +18,7 @@ const prose_size = 12.0
 const line_height = 17.0
 const answers_size = 14.0
 const answers_line_height = 20.0
-const answer_width = 150.0
+const solved_sum_width = 150.0
 const label_width = 66.0
 const trial_indent = 14.0
 
@@ -74,12 +74,22 @@ fn wrap(text: Str, width: F64) -> List<Text> {
   wrapping.at_spaces(text, width / prose_size, word => svg.text_width(word))
 }
 
-// A long title is made smaller, to fit.
-fn title_style(title: Str, largest: F64, width: F64) -> Style {
-  size = min(largest, width / (1.15 * svg.text_width(title)))
+// Makes the style smaller if a text that's `width` wide at size 1 needs that to fit in `room`.
+// Rounding its size up to a tenth widens the text again, so a size below `exact_below` is written
+// to six places.
+fn fitted(style: Style, width: F64, room: F64, exact_below: F64) -> Style {
+  size = min(style.size, room / width)
+  Style { ..style, size, size_places: if size < exact_below { 6 } else { 1 } }
+}
 
-  // Below 0.4, rounding up to a tenth could widen it by more than the margins.
-  Style { size, size_places: if size < 0.4 { 6 } else { 1 }, face: :serif, is_bold: true }
+// `svg.text_width` is an estimate for plain sans-serif text, and a title's bold serif is wider.
+const title_widening = 1.15
+
+fn title_style(title: Str, largest: F64, room: F64) -> Style {
+  style = Style { size: largest, face: :serif, is_bold: true }
+
+  // Down to 0.4, what rounding adds to a title still fits in the margins.
+  fitted(style, title_widening * svg.text_width(title), room, exact_below: 0.4)
 }
 
 fn Page.heading(edit self, title: Str, largest: F64, note: Str? = none) {
@@ -169,17 +179,17 @@ fn Page.worked_key(edit self, number: Int, key: Key) {
   @drawing.text(page_width - margin, @y, grade, wording.difficulty(key))
 
   @y += 6.0
-  answer_bottom = @answer(key.puzzle)
+  sum_bottom = @solved_sum(key.puzzle)
   for line in wording.lines(key) { @key_line(line, color_of(key.grade)) }
-  @y = max(@y, answer_bottom) + 20.0
+  @y = max(@y, sum_bottom) + 20.0
 }
 
-// Draws the sum in digits, with its carries above and its columns' numbers below, and returns where
-// that ends.
-fn Page.answer(edit self, puzzle: Puzzle) -> F64 {
+// Draws the sum in digits beside its key, with its carries above and its columns' numbers below,
+// and returns where that ends.
+fn Page.solved_sum(edit self, puzzle: Puzzle) -> F64 {
   numbers = puzzle.sum.numbers(puzzle.answer)
   cells = F64(puzzle.sum.total.size + 1)
-  cell = min(20.0, answer_width / cells)
+  cell = min(20.0, solved_sum_width / cells)
   grid = Grid { right: margin + cell * cells, top: @y + 22.0, cell }
   @addition(grid, numbers)
 
@@ -198,7 +208,7 @@ fn Page.answer(edit self, puzzle: Puzzle) -> F64 {
 }
 
 fn Page.key_line(edit self, line: Line, trial_color: Color) {
-  left = margin + answer_width + 16.0
+  left = margin + solved_sum_width + 16.0
   label_x = left + trial_indent * F64(line.depth)
   x = label_x + label_width
   top = @y
@@ -219,12 +229,13 @@ fn Page.key_line(edit self, line: Line, trial_color: Color) {
 fn Page.answer_line(edit self, number: Int, puzzle: Puzzle) {
   lead = "{number}. {puzzle.sum.in_letters()} is"
   text = "{lead} {puzzle.sum.in_digits(puzzle.answer)}"
-
-  // The widest word leaves room on its row for the sum's number and a sign.
   widest = text.words().map(word => svg.safe_width(word)).max() else panic("a sum has words")
-  size = min(answers_size, 0.85 * inner_width / widest)
-  rows = wrapping.at_spaces(text, inner_width / size, word => svg.safe_width(word))
-  style = Style { size, size_places: if size < answers_size { 6 } else { 1 } }
+
+  // The widest word leaves room on its row for the sum's number and a sign. Rows are filled up to
+  // the margin, so a size that was made smaller is never rounded up to a tenth.
+  style =
+    fitted(Style { size: answers_size }, widest, 0.85 * inner_width, exact_below: answers_size)
+  rows = wrapping.at_spaces(text, inner_width / style.size, word => svg.safe_width(word))
   @paragraph(margin, answers_line_height, style, rows, lead)
   @y += 7.0
 }

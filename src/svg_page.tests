@@ -101,7 +101,7 @@ test "so is a drawn title" (first: TitleWord, rest: List<TitleWord>) {
   expect_title_fits(([first] + rest).map(word => word.typed).join(" "))
 }
 
-test "the answer is drawn between its carries and its columns' numbers" {
+test "the solved sum is drawn between its carries and its columns' numbers" {
   all = labels(render("", [Key(puzzle_of("send more money"))]))
   expect ["7", "6", "9"].map(top => column_below(all, top)) == ["7521", "16852", "9104"]
 }
@@ -173,7 +173,7 @@ fn read_card(all: [Label], blanks: [Area], number: Int, key: Key) -> List<Text> 
 }
 
 // The digits have to solve the words that were read from the card.
-fn check_answer(all: [Label], words: [Text]) {
+fn check_solved_sum(all: [Label], words: [Text]) {
   rows = rows_of(all)
   first = rows.size - words.size - 1
   numbers = read_addition(rows[first..rows.size - 1])
@@ -259,13 +259,13 @@ fn expect_read_back(all: [Key]) {
 
     body = section[1..].flat_map(row => row)
     bars = strokes.filter(stroke => top < attribute(stroke, "y1") < bottom)
-    check_answer(body.filter(label => label.x <= margin + answer_width), words)
-    expect read_lines(body.filter(label => label.x > margin + answer_width), bars)
+    check_solved_sum(body.filter(label => label.x <= margin + solved_sum_width), words)
+    expect read_lines(body.filter(label => label.x > margin + solved_sum_width), bars)
       == wording.lines(key)
   }
 }
 
-test "each card, answer and key of a page of different sums reads back" {
+test "each card, solved sum and key of a page of different sums reads back" {
   set_time_limit(120s)
   all = [
     "forty ten ten sixty",
