@@ -48,7 +48,7 @@ fn width_of(text: Str, font: Map<Char, F64>) -> F64 {
   width
 }
 
-pub const bold_tag = "<tspan font-weight='bold'>"
+const bold_tag = "<tspan font-weight='bold'>"
 
 fn quoted(tag: Str, name: Str) -> Str {
   (tag.cut_text(" {name}=\"").1 else panic("no such attribute")).cut('"').0
@@ -58,31 +58,58 @@ pub fn attribute(tag: Str, name: Str) -> F64 {
   quoted(tag, name).to_float() else panic("not a number")
 }
 
-pub data Span { text: Text, size: F64, y: F64, left: F64, right: F64 }
+// A text element, as the file has it. `strong` is the end of the text, if that's in bold.
+pub data Label {
+  x: F64,
+  y: F64,
+  size: F64,
+  anchor: Text,
+  is_serif: Bool,
+  is_bold: Bool,
+  text: Text,
+  strong: Text,
+}
 
-fn span_of(element: Str) -> Span {
+fn label_of(element: Str) -> Label {
   (tag, rest) = element.cut('>')
   inside = (rest else "").cut_text("</text>").0.replace("</tspan>", "").replace("&#39;", "'")
-  (plain, strong) = inside.cut_text(bold_tag)
-  is_serif = not quoted(tag, "font-family").ends_with("sans-serif")
-  is_bold = quoted(tag, "font-weight") == "bold"
-  font = if is_serif { bold_serif } else if is_bold { bold_sans } else { sans }
-  (x, size) = (attribute(tag, "x"), attribute(tag, "font-size"))
-  width = size * (width_of(plain, font) + width_of(strong else "", bold_sans))
-  (left, right) = match quoted(tag, "text-anchor") {
+  Label {
+    x: attribute(tag, "x"),
+    y: attribute(tag, "y"),
+    size: attribute(tag, "font-size"),
+    anchor: quoted(tag, "text-anchor"),
+    is_serif: not quoted(tag, "font-family").ends_with("sans-serif"),
+    is_bold: quoted(tag, "font-weight") == "bold",
+    text: inside.replace(bold_tag, ""),
+    strong: inside.cut_text(bold_tag).1 else "",
+  }
+}
+
+// In the file's order.
+pub fn labels(page: Str) -> List<Label> {
+  page.split_text("<text").list()[1..].map(element => label_of(element))
+}
+
+// A text, and how far it reaches to each side.
+pub data Span { text: Text, size: F64, y: F64, left: F64, right: F64 }
+
+fn span_of(label: Label) -> Span {
+  Label { x, y, size, text, strong, .. } = label
+  font = if label.is_serif { bold_serif } else if label.is_bold { bold_sans } else { sans }
+  width = size * (width_of(text.trim_suffix(strong), font) + width_of(strong, bold_sans))
+  (left, right) = match label.anchor {
     "start" => (x, x + width)
     "middle" => (x - width / 2.0, x + width / 2.0)
     "end" => (x - width, x)
     else => panic("no such anchor")
   }
 
-  Span { text: inside.replace(bold_tag, ""), size, y: attribute(tag, "y"), left, right }
+  Span { text, size, y, left, right }
 }
 
 // From the top down, and then from left to right.
 pub fn spans(page: Str) -> List<Span> {
-  all = page.split_text("<text").list()[1..].map(element => span_of(element))
-  all.sorted_by(span => (span.y, span.left))
+  labels(page).map(label => span_of(label)).sorted_by(span => (span.y, span.left))
 }
 
 // No text is cut off at any edge of the page, or runs into the next one on its row.

@@ -1,23 +1,7 @@
 import random
-import ./measures { attribute, bold_tag, expect_all_whole, spans }
+import ./measures { Label, attribute, expect_all_whole, labels, spans }
 import ./samples { Width, drawn_puzzle, puzzle_of, winter_puzzles }
 import ./text_page
-
-// `strong` is the end of the text, if that's in bold.
-type Label { x: F64, y: F64, text: Text, strong: Text }
-
-fn labels(page: Str) -> List<Label> {
-  page.split_text("<text").list()[1..].map(element => {
-    (tag, rest) = element.cut('>')
-    inside = (rest else "").cut_text("</text>").0.replace("</tspan>", "").replace("&#39;", "'")
-    Label {
-      x: attribute(tag, "x"),
-      y: attribute(tag, "y"),
-      text: inside.replace(bold_tag, ""),
-      strong: inside.cut_text(bold_tag).1 else "",
-    }
-  })
-}
 
 // Reads the single symbols that are drawn straight below the first one that matches.
 fn column_below(all: [Label], symbol: Str) -> Text {
