@@ -49,7 +49,10 @@ fn picked_keys(picks: Input, inputs: Inputs) -> List<Key> {
   list = read_list(inputs)
   all = picking.keys_for(picked, list.words, used) catch refusal {
     var bad = BadLines()
-    bad.report(picks.naming, refusal.bad_lines)
+    for line in refusal.bad_lines {
+      bad.report(picks.naming, line.number, line.fault.description())
+    }
+
     fail Failure.bad_input(bad.summary())
   }
 

@@ -3,7 +3,6 @@ import system
 import ./keys { Key }
 import ./looks
 import ./notation
-import ./picking { BadLine }
 import ./ranking { Grade }
 import ./selection { Selection }
 import ./words { Word }
@@ -69,15 +68,12 @@ pub type BadLines { pub readonly count: Size, blame: Text }
 
 pub fn BadLines.new() -> BadLines { BadLines { count: 0, blame: "" } }
 
-pub fn BadLines.report(edit self, naming: Naming, lines: [BadLine]) {
-  claim @count == old @count + lines.size
+pub fn BadLines.report(edit self, naming: Naming, number: Int, fault: Str) {
+  claim @count == old @count + 1
 
-  for line in lines {
-    tell("{naming.line_prefix}line {line.number} {line.fault.description()}")
-  }
-
-  @count += lines.size
-  @blame = naming.blame
+  tell("{naming.line_prefix}line {number} {fault}")
+  if @count == 0 { @blame = naming.blame }
+  @count += 1
 }
 
 pub fn BadLines.summary(self) -> Text {

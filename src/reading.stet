@@ -1,9 +1,9 @@
 // Reads the word list, the picks and the used sums, and reports what's wrong with them.
 import ./messages { BadLines, Failure, tell }
-import ./picking { BadLine }
 import ./run_files { Input, Inputs }
 import ./sum_lines { SumLine }
 import ./used_sums { NotSums, UsedSums }
+import ./verdicts { Fault }
 import ./words { WordList }
 
 pub fn read_list(inputs: Inputs) -> WordList {
@@ -58,7 +58,8 @@ pub fn read_used(inputs: Inputs) -> UsedSums {
     }
 
     used.add(read_used_file(input)) catch NotSums { line_numbers } {
-      bad.report(input.naming, line_numbers.map(number => BadLine { number, fault: :not_a_sum }))
+      fault = Fault.not_a_sum.description()
+      for number in line_numbers { bad.report(input.naming, number, fault) }
     }
   }
 
