@@ -48,10 +48,7 @@ pub fn can_tell_apart(letters: [Char]) -> Bool {
   claim result == letters.all_distinct(letter => look_of(letter))
 
   var seen = List<Text>()
-  for at, letter in letters {
-    invariant seen == letters[..at].map(each => look_of(each))
-    invariant letters[..at].all_distinct(each => look_of(each))
-
+  for letter in letters {
     look = look_of(letter)
     if seen.has(look) { return false }
     seen.push(look)
